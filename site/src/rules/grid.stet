@@ -3,8 +3,13 @@
 pub const columns = 9
 pub const rows = 6
 
-// x counts from the left, and y from the back wall.
-pub data Square { x: Int, y: Int }
+// Columns count from the left, and rows from the back wall.
+pub type Column = Int where 0 <= it < columns
+pub type Row = Int where 0 <= it < rows
+
+pub data Square { x: Column, y: Row }
+
+pub fn square_at(x: Int, y: Int) -> Square? { Square { x: try Column.of(x), y: try Row.of(y) } }
 
 pub fn Square.area(self) -> Area { Area { x: @x, y: @y } }
 
@@ -13,10 +18,16 @@ pub fn column_name(x: Int) -> Text { "ABCDEFGHI"[x..x + 1] }
 // A square is named as on a map, so the one at the top left is A1.
 pub fn Square.name(self) -> Text { "{column_name(@x)}{@y + 1}" }
 
-pub data Area { x: Int, y: Int, width: Int = 1, height: Int = 1 } where width >= 1 and height >= 1
+type Length = Int where 1 <= it <= columns
 
-pub fn Area.is_on_floor(self) -> Bool {
-  @x >= 0 and @y >= 0 and @x + @width <= columns and @y + @height <= rows
+pub data Area { x: Column, y: Row, width: Length = 1, height: Length = 1 }
+  where x + width <= columns and y + height <= rows
+
+// Returns none if any of it would go into a wall.
+pub fn Area.shifted(self, dx: Int, dy: Int) -> Area? {
+  (x, y) = (@x + dx, @y + dy)
+  if x < 0 or y < 0 or x + @width > columns or y + @height > rows { return none }
+  Area { x, y, width: @width, height: @height }
 }
 
 // How many squares this is to the right of `other`, between their nearest parts. It's negative if

@@ -22,10 +22,8 @@ test "distance is measured between the nearest parts" {
   expect Area { x: 3, y: 0 }.below(ribbon) == -2
 }
 
-test "an area is on the floor only if all of it is" {
-  expect Area { x: 6, y: 5, width: 3 }.is_on_floor()
-  expect not Area { x: 7, y: 5, width: 3 }.is_on_floor()
-  expect not Area { x: 0, y: 5, height: 2 }.is_on_floor()
-  expect not Area { x: -1, y: 0 }.is_on_floor()
-  expect not Area { x: 0, y: -1 }.is_on_floor()
+test "an area can't be shifted into a wall" {
+  expect ribbon.shifted(4, 3) == Area { x: 6, y: 5, width: 3 }
+  expect ribbon.shifted(-2, -2) == Area { x: 0, y: 0, width: 3 }
+  for (dx, dy) in [(5, 0), (0, 4), (-3, 0), (0, -3)] { expect ribbon.shifted(dx, dy) is none }
 }

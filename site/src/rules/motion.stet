@@ -1,0 +1,91 @@
+// One step of movement, in which each loose thing slides by at most one square.
+import ./forces { Force, force_on, net_force }
+import ./furniture { Furniture, has_room_for }
+import ./grid { Area }
+import ./things { Thing, total_charge }
+
+// Nothing is in the furniture, or on top of anything else.
+pub fn is_tidy(things: [Thing], furniture: [Furniture]) -> Bool {
+  (things.all(thing => has_room_for(thing.kind, thing.area, furniture)))
+    and (every i in 0..things.size {
+      every j in 0..things.size { i == j or not things[i].area.overlaps(things[j].area) }
+    })
+}
+
+// Where a thing is trying to go, and how hard it's being pushed there.
+data Wish { to: Area, strength: Int }
+
+// A thing follows the stronger of the forces along its row and its column, and stays if they tie.
+fn wish_under(force: Force, thing: Thing, furniture: [Furniture]) -> Wish? {
+  if not thing.kind.is_loose or force.x.abs() == force.y.abs() { return none }
+  wish = if force.x.abs() > force.y.abs() {
+    Wish { to: try thing.area.shifted(force.x.sign(), 0), strength: force.x.abs() }
+  } else {
+    Wish { to: try thing.area.shifted(0, force.y.sign()), strength: force.y.abs() }
+  }
+
+  if has_room_for(thing.kind, wish.to, furniture) { wish } else { none }
+}
+
+fn wish_of(thing: Thing, start: [Thing], furniture: [Furniture]) -> Wish? {
+  wish_under(net_force(thing, start), thing, furniture)
+}
+
+// A square has to be empty when the step starts. If several things want it, the one that's pushed
+// hardest gets it, and in a tie none does.
+fn stands_in_way(other: Thing, wish: Wish, start: [Thing], furniture: [Furniture]) -> Bool {
+  if other.area.overlaps(wish.to) { return true }
+  if not other.area.touches(wish.to) { return false }  // It's too far off to get there.
+  rival = wish_of(other, start, furniture) else return false
+  rival.to.overlaps(wish.to) and rival.strength >= wish.strength
+}
+
+// The thing as it will be after a step from the position `start`.
+pub fn moved(thing: Thing, start: [Thing], furniture: [Furniture]) -> Thing {
+  spec force = net_force(thing, start)
+  spec dx = result.area.x - thing.area.x
+  spec dy = result.area.y - thing.area.y
+
+  claim result.kind == thing.kind and result.charge == thing.charge
+  claim result.area.width == thing.area.width and result.area.height == thing.area.height
+
+  // Only a loose thing moves, by one square, and never against the force on it.
+  claim if result != thing {
+    thing.kind.is_loose and dx.abs() + dy.abs() == 1 and dx * force.x + dy * force.y > 0
+  }
+
+  wish = wish_of(thing, start, furniture) else return thing
+  is_stopped = start.any(other => other != thing and stands_in_way(other, wish, start, furniture))
+  if is_stopped { thing } else { Thing { ..thing, area: wish.to } }
+}
+
+pub fn slide(start: [Thing], furniture: [Furniture]) -> List<Thing> {
+  // All movements in a step are decided from the same starting position.
+  claim result.size == start.size
+  claim every i in 0..start.size { result[i] == moved(start[i], start, furniture) }
+  claim if is_tidy(start, furniture) { is_tidy(result, furniture) }
+  claim total_charge(result) == total_charge(start)
+
+  prove every a in start {
+    every b in start { a.area.overlaps(b.area) or end_apart(a, b, start, furniture) }
+  } by {
+    never_collide(a, b, start, furniture)
+  }
+
+  start.map(thing => moved(thing, start, furniture))
+}
+
+spec fn end_apart(a: Thing, b: Thing, start: [Thing], furniture: [Furniture]) -> Bool {
+  not moved(a, start, furniture).area.overlaps(moved(b, start, furniture).area)
+}
+
+proof fn never_collide(a: Thing, b: Thing, start: [Thing], furniture: [Furniture]) {
+  require start.has(a) and start.has(b)
+  claim a.area.overlaps(b.area) or end_apart(a, b, start, furniture)
+}
+
+// Nothing gets to go first, so a thing moves the same way however the things are listed.
+pub proof fn order_does_not_matter(thing: Thing, a: [Thing], b: [Thing], furniture: [Furniture]) {
+  require is_permutation(a, b)
+  claim moved(thing, a, furniture) == moved(thing, b, furniture)
+}
