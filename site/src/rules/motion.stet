@@ -88,4 +88,21 @@ proof fn never_collide(a: Thing, b: Thing, start: [Thing], furniture: [Furniture
 pub proof fn order_does_not_matter(thing: Thing, a: [Thing], b: [Thing], furniture: [Furniture]) {
   require is_permutation(a, b)
   claim moved(thing, a, furniture) == moved(thing, b, furniture)
+
+  same_force(thing, a, b)
+  prove every other in a { b.has(other) and net_force(other, a) == net_force(other, b) } by {
+    same_force(other, a, b)
+  }
+
+  prove every other in b { a.has(other) and net_force(other, a) == net_force(other, b) } by {
+    same_force(other, a, b)
+  }
+}
+
+proof fn same_force(thing: Thing, a: [Thing], b: [Thing]) {
+  require is_permutation(a, b)
+  claim net_force(thing, a) == net_force(thing, b)
+
+  permutation_sum(a, b, source => force_on(thing, source).x)
+  permutation_sum(a, b, source => force_on(thing, source).y)
 }

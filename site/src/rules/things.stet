@@ -17,6 +17,6 @@ pub table Kind | label: Str      | is_loose: Bool | floats: Bool {
   radiator     | "radiator"      | false          | false
 }
 
-pub data Thing { kind: Kind, area: Area, charge: Charge = 0 }
+pub data Thing { kind: Kind, area: Area, charge: Charge = 0 } where kind != :radiator or charge == 0
 
 pub fn total_charge(things: [Thing]) -> Int { things.sum(thing => thing.charge) }

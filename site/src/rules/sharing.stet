@@ -1,0 +1,122 @@
+// Things that touch share their charge, and the radiator takes all of it away.
+import ./clusters { find_clusters, is_alone }
+import ./things { Thing, total_charge }
+
+pub spec fn touches_radiator(thing: Thing, things: [Thing]) -> Bool {
+  any other in things { other.kind == :radiator and thing.area.touches(other.area) }
+}
+
+pub spec fn is_radiator_touched(things: [Thing]) -> Bool {
+  any thing in things { touches_radiator(thing, things) }
+}
+
+spec fn differ_only_in_charge(a: [Thing], b: [Thing]) -> Bool {
+  a.size == b.size and every i in 0..a.size { a[i].kind == b[i].kind and a[i].area == b[i].area }
+}
+
+fn has_radiator(cluster: Int, things: [Thing], clusters: [Int]) -> Bool {
+  any i in 0..things.size { clusters[i] == cluster and things[i].kind == :radiator }
+}
+
+// Finds the two things in one cluster whose charges are furthest apart, with the higher one first.
+// A difference of one unit can't be split, so it doesn't count.
+fn widest_gap(things: [Thing], clusters: [Int]) -> (Int, Int)? {
+  claim is_gap_or_none(result, things, clusters)
+  claim if result is none {
+    every i in 0..things.size { is_level(things, clusters, i, things.size) }
+  }
+
+  var widest = 1, pair: (Int, Int)? = none
+  for i, thing in things {
+    invariant widest >= 1
+      and (pair is none) == (widest == 1)
+      and is_gap_or_none(pair, things, clusters)
+    invariant if pair is none {
+      every a in 0..i { is_level(things, clusters, a, things.size) }
+    }
+
+    for j, other in things {
+      invariant widest >= 1
+        and (pair is none) == (widest == 1)
+        and is_gap_or_none(pair, things, clusters)
+      invariant if pair is none {
+        every a in 0..i { is_level(things, clusters, a, things.size) }
+      }
+
+      invariant if pair is none { is_level(things, clusters, i, j) }
+
+      if clusters[i] == clusters[j] and thing.charge - other.charge > widest {
+        widest = thing.charge - other.charge
+        pair = (i, j)
+      }
+    }
+  }
+
+  pair
+}
+
+spec fn is_gap_or_none(pair: (Int, Int)?, things: [Thing], clusters: [Int]) -> Bool {
+  (high, low) = pair else return true
+  0 <= high < things.size
+    and 0 <= low < things.size
+    and clusters[high] == clusters[low]
+    and things[high].charge - things[low].charge > 1
+}
+
+spec fn is_level(things: [Thing], clusters: [Int], i: Int, count: Int) -> Bool {
+  every j in 0..count {
+    if clusters[i] == clusters[j] { things[i].charge - things[j].charge <= 1 }
+  }
+}
+
+pub fn share(things: [Thing]) -> List<Thing> {
+  claim differ_only_in_charge(result, things)
+
+  // Sharing neither makes nor loses charge, unless something is touching a radiator.
+  claim is_radiator_touched(things) or total_charge(result) == total_charge(things)
+
+  // Things that touch end as level as whole units allow.
+  claim every a in result {
+    every b in result {
+      if a.area.touches(b.area) { a.charge - b.charge <= 1 }
+    }
+  }
+
+  claim every i, thing in things {
+    if touches_radiator(thing, things) { result[i].charge == 0 }
+  }
+
+  // Charge never jumps a gap.
+  claim every i, thing in things {
+    if is_alone(thing, things) { result[i] == thing }
+  }
+
+  clusters = find_clusters(things)
+  var shared = List.filled_by(things.size, i => {
+    if has_radiator(clusters[i], things, clusters) {
+      Thing { ..things[i], charge: 0 }
+    } else {
+      things[i]
+    }
+  })
+
+  spec drained = shared
+  prove is_radiator_touched(things) or drained == things
+
+  while widest_gap(shared, clusters) is some((high, low)) {
+    invariant differ_only_in_charge(shared, things)
+    invariant total_charge(shared) == total_charge(drained)
+    invariant every i in 0..things.size {
+      if has_radiator(clusters[i], things, clusters) { shared[i].charge == 0 }
+    }
+
+    invariant every i, thing in things {
+      if is_alone(thing, things) { shared[i] == thing }
+    }
+
+    shared[high].charge -= 1
+    shared[low].charge += 1
+  }
+
+  shared
+}

@@ -1,0 +1,59 @@
+import ./grid { Area }
+import ./helpers { Crowd, crowded_corner, put }
+
+fn charges(things: [Thing]) -> List<Int> { things.map(thing => thing.charge) }
+
+test "two things split their charge, and the odd unit stays where it was" {
+  for (a, b, expected) in [
+    (8, 0, [4, 4]),
+    (-5, 0, [-3, -2]),
+    (0, 5, [2, 3]),
+    (6, -6, [0, 0]),
+    (1, -4, [-1, -2]),
+    (1, 0, [1, 0]),
+  ] {
+    expect charges(share([put(:scrap, 0, 0, charge: a), put(:guest, 1, 0, charge: b)])) == expected
+  }
+}
+
+test "charge runs the whole length of a chain, but not across a corner" {
+  ribbon = Thing { kind: :ribbon, area: Area { x: 1, y: 0, height: 3 } }
+  things = [put(:own_balloon, 0, 0, charge: 12), put(:guest, 2, 2), put(:cat, 3, 3), ribbon]
+  expect charges(share(things)) == [4, 4, 0, 4]
+}
+
+test "the radiator drains all that's joined to it, and nothing else" {
+  things = [
+    put(:scrap, 2, 0, charge: 7),
+    put(:scrap, 1, 0, charge: -1),
+    put(:radiator, 0, 0),
+    put(:guest, 4, 0, charge: 3),
+  ]
+  expect charges(share(things)) == [0, 0, 0, 3]
+}
+
+// A slow and obvious search for all that's joined to one thing.
+fn joined_to(first: Int, things: [Thing]) -> List<Int> {
+  var found: List<Int> = [first]
+  for _ in things {
+    for i, thing in things {
+      if not found.has(i) and found.any(j => things[j].area.touches(thing.area)) { found.push(i) }
+    }
+  }
+
+  found
+}
+
+test "each cluster keeps exactly its own charge, unless it has a radiator" (crowd: Crowd) {
+  things = crowded_corner(crowd)
+  shared = share(things)
+  for i in 0..things.size {
+    cluster = joined_to(i, things)
+    if cluster.any(j => things[j].kind == :radiator) {
+      expect shared[i].charge == 0
+    } else {
+      expect cluster.sum(j => shared[j].charge) == cluster.sum(j => things[j].charge)
+      expect cluster.all(j => (shared[j].charge - shared[i].charge).abs() <= 1)
+    }
+  }
+}
