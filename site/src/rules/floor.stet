@@ -1,0 +1,62 @@
+// What's on the floor of a room at the start, and how to read that from a plan.
+import ./furniture { Furniture, Style }
+import ./grid { Area, Square, columns, rows }
+import ./things { Charge, Kind, Thing }
+
+// The player can only set the balloon down on the rug.
+pub data Floor { things: List<Thing> = [], furniture: List<Furniture> = [], rugs: List<Area> = [] }
+
+pub fn Floor.has_rug_at(self, square: Square) -> Bool {
+  @rugs.any(rug => rug.overlaps(square.area()))
+}
+
+type Meaning = bare | rug | thing(Kind) | piece(Style)
+
+table meaning_of(mark: Str) -> Meaning? {
+  "."  => :bare
+  "~"  => :rug
+  "s"  => :thing(:scrap)
+  "r"  => :thing(:ribbon)
+  "G"  => :thing(:guest)
+  "C"  => :thing(:cat)
+  "R"  => :thing(:radiator)
+  "T"  => :piece(:party_table)
+  "S"  => :piece(:sofa)
+  "P"  => :piece(:present)
+  else => none
+}
+
+// A plan has a mark for each square. A rectangle of the same mark is one thing, and a number is a
+// stray balloon with that charge. Plans are part of the program, so a mistake in one panics.
+pub fn read_plan(plan: Str) -> Floor {
+  marks = plan.lines().map(line => line.words().list())
+  if marks.size != rows or marks.any(row => row.size != columns) {
+    panic("a plan is the wrong size")
+  }
+
+  var floor = Floor {}
+  for y, row in marks {
+    for x, mark in row {
+      is_top_left = (x == 0 or row[x - 1] != mark) and (y == 0 or marks[y - 1][x] != mark)
+      if not is_top_left { continue }
+      width = row[x..].find_where(other => other != mark) else (columns - x)
+      height = marks[y..].find_where(other => other[x] != mark) else (rows - y)
+      floor.add(mark, Area { x, y, width, height })
+    }
+  }
+
+  floor
+}
+
+fn Floor.add(edit self, mark: Str, area: Area) {
+  match meaning_of(mark) {
+    some(:bare) => return
+    some(:rug) => @rugs.push(area)
+    some(:thing(kind)) => @things.push(Thing { kind, area })
+    some(:piece(style)) => @furniture.push(Furniture { style, area })
+    none => {
+      charge = mark.to_int() else panic("a plan has an unknown mark")
+      @things.push(Thing { kind: :balloon, area, charge })
+    }
+  }
+}
