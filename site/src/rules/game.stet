@@ -1,0 +1,104 @@
+// One attempt at a room. The player can do two things: rub the balloon, and set it down.
+import ./floor { Floor }
+import ./grid { Square }
+import ./motion { is_tidy }
+import ./reaction { is_hair_up, react }
+import ./sharing { is_radiator_touched }
+import ./things { Charge, Thing, max_charge, total_charge }
+
+// What the balloon can be rubbed on, and the charge that one rub gives it.
+pub table Cloth | label: Str | gives: Int {
+  wool          | "wool"     | -1
+  plastic       | "plastic"  | 1
+}
+
+pub data Placement { square: Square, charge: Charge }
+
+pub type Refusal = already_won | off_the_rug | taken | nothing_stirs
+
+// `things` leaves out the player's balloon, which is in their hand when `balloon_square` is none.
+pub type Game {
+  pub readonly floor: Floor,
+  pub readonly goal: Int,
+  pub readonly things: List<Thing>,
+  pub readonly balloon_charge: Charge = 0,
+  pub readonly balloon_square: Square? = none,
+  pub readonly placements: List<Placement> = [],
+  pub readonly rubbed: Int = 0,
+  pub readonly drained: Int = 0,
+}
+  // Every unit of charge is accounted for.
+  claim total_charge(@things) + @balloon_charge == total_charge(@floor.things) + @rubbed - @drained
+  claim if is_tidy(@floor.things, @floor.furniture) { is_tidy(@things, @floor.furniture) }
+
+pub fn Game.new(floor: Floor, goal: Int) -> Game { Game { floor, goal, things: floor.things } }
+
+pub fn Game.charge_in_room(self) -> Int { total_charge(@things) + @balloon_charge }
+
+pub fn Game.is_won(self) -> Bool { is_hair_up(@things, @goal) }
+
+// All that's on the floor now. If that includes the player's balloon, it comes last.
+pub fn Game.position(self) -> List<Thing> {
+  if @balloon_square is some(square) { @with_balloon_at(square) } else { @things }
+}
+
+pub fn Game.with_balloon_at(self, square: Square) -> List<Thing> {
+  @things + [Thing { kind: :own_balloon, area: square.area(), charge: @balloon_charge }]
+}
+
+pub fn Game.is_free(self, square: Square) -> Bool {
+  @things.all(thing => not thing.area.overlaps(square.area()))
+}
+
+pub fn Game.can_place_at(self, square: Square) -> Bool {
+  not @is_won() and @floor.has_rug_at(square) and @is_free(square)
+}
+
+// Picks the balloon up and rubs it once. Returns false if it can hold no more, or the game is over.
+pub fn Game.rub(edit self, cloth: Cloth) -> Bool {
+  claim result == (not old @is_won() and (old @balloon_charge + cloth.gives).abs() <= max_charge)
+  claim if result { @rubbed == old @rubbed + cloth.gives } else { identical(self, old self) }
+  claim @things == old @things and @drained == old @drained and @placements == old @placements
+
+  if @is_won() { return false }
+  @balloon_charge = Charge.of(@balloon_charge + cloth.gives) else return false
+  @balloon_square = none
+  @rubbed += cloth.gives
+  true
+}
+
+// Sets the balloon down, and returns each position that the room goes through. If nothing would
+// happen it's refused, so that it doesn't count against the player.
+pub fn Game.place(edit self, square: Square) -> List<List<Thing>> {
+  claim if fails { identical(self, old self) }
+  claim succeeds
+    == (old @can_place_at(square)
+      and react(old @with_balloon_at(square), @floor.furniture, @goal).size > 1)
+  claim if succeeds {
+    @placements == old @placements + [Placement { square, charge: old @balloon_charge }]
+  }
+
+  // The total changes only if something touched a radiator on the way.
+  claim @rubbed == old @rubbed
+  claim if succeeds and @drained != old @drained {
+    any things in result { is_radiator_touched(things) }
+  }
+
+  if @is_won() { fail Refusal.already_won }
+  if not @floor.has_rug_at(square) { fail Refusal.off_the_rug }
+  if not @is_free(square) { fail Refusal.taken }
+  start = @with_balloon_at(square)
+  prove if is_tidy(@things, @floor.furniture) { is_tidy(start, @floor.furniture) }
+  positions = react(start, @floor.furniture, @goal)
+  if positions.size == 1 { fail Refusal.nothing_stirs }
+
+  var end = positions[positions.size - 1]
+  prove if is_tidy(start, @floor.furniture) { is_tidy(end, @floor.furniture) }
+  @drained += total_charge(start) - total_charge(end)
+  @placements.push(Placement { square, charge: @balloon_charge })
+  balloon = end.pop() else panic("the balloon has gone")
+  @balloon_charge = balloon.charge
+  @balloon_square = square
+  @things = end
+  positions
+}
