@@ -1,0 +1,266 @@
+// The rooms of the party, in the order that they're played. floor.stet explains the plans.
+import ./floor { Floor, read_plan }
+import ./game { Game, Placement }
+import ./grid { Square }
+import ./things { Charge }
+
+// The guest's hair stands up at `goal` units of charge. `solution` is one of the shortest.
+pub data Room {
+  name: Text,
+  guest: Text,
+  goal: Int,
+  tip: Text,
+  floor: Floor,
+  solution: List<Placement>,
+}
+
+pub fn Room.par(self) -> Int { @solution.size }
+
+pub fn Room.start(self) -> Game { Game(@floor, @goal) }
+
+pub fn placement(square: Str, charge: Charge) -> Placement {
+  Placement { square: Square { x: square[0] - 'A', y: square[1] - '1' }, charge }
+}
+
+pub const all: List<Room> = [
+  Room {
+    name: "First Spark",
+    guest: "Mia",
+    goal: 2,
+    tip: "A charged balloon pulls the paper in. They touch, share the charge, and fly apart.",
+    floor: read_plan("""
+      .  .  .  .  .  .  .  .  .
+      .  ~  .  .  .  .  .  .  .
+      .  ~  .  .  s  .  .  G  .
+      .  ~  .  .  .  .  .  .  .
+      .  .  .  .  T  T  .  .  .
+      .  .  .  .  T  T  .  P  .
+      """),
+    solution: [placement("B3", -10)],
+  },
+  Room {
+    name: "The Long Ribbon",
+    guest: "Theo",
+    goal: 2,
+    tip: "A ribbon feels a charge anywhere along its length, and hands it on from any part.",
+    floor: read_plan("""
+      .  .  .  .  .  S  S  S  .
+      ~  .  .  .  .  .  .  .  .
+      ~  .  .  r  .  .  .  .  .
+      .  .  .  r  .  .  .  .  .
+      .  .  .  r  .  .  G  .  .
+      P  .  .  .  .  .  .  .  P
+      """),
+    solution: [placement("A3", -10)],
+  },
+  Room {
+    name: "Over the Cake",
+    guest: "Priya",
+    goal: 3,
+    tip: "Like charges repel, and a balloon floats right over the furniture.",
+    floor: read_plan("""
+      .  .  .  .  .  .  .  .  P
+      ~  .  .  .  .  .  .  .  .
+      ~  .  .  +6 T  T  .  .  G
+      ~  .  .  .  T  T  .  .  .
+      .  .  .  .  .  .  .  .  .
+      .  .  P  .  .  .  .  .  .
+      """),
+    solution: [placement("A3", 8)],
+  },
+  Room {
+    name: "Opposites",
+    guest: "Kofi",
+    goal: 3,
+    tip: "Opposite charges attract. Brushing past someone counts as touching them.",
+    floor: read_plan("""
+      .  .  S  S  S  .  .  .  .
+      .  .  .  .  .  .  .  .  .
+      ~  .  .  .  .  .  G  .  .
+      ~  .  .  T  T  .  .  .  +6
+      ~  .  .  T  T  .  .  .  .
+      .  .  .  .  .  .  .  .  .
+      """),
+    solution: [placement("A4", -10)],
+  },
+  Room {
+    name: "Round the Corner",
+    guest: "Elsie",
+    goal: 2,
+    tip: "Things keep their charge when you pick the balloon up. Rub it again, and try another rug.",
+    floor: read_plan("""
+      .  S  S  S  .  .  .  G  .
+      .  .  .  .  .  .  .  .  .
+      .  .  .  .  P  .  .  .  .
+      ~  .  .  .  .  .  .  .  .
+      ~  .  .  s  .  .  .  .  .
+      .  .  .  .  .  .  ~  ~  ~
+      """),
+    solution: [placement("A5", -12), placement("H6", -12)],
+  },
+  Room {
+    name: "Mind the Radiator",
+    guest: "Jun",
+    goal: 2,
+    tip: "The radiator drains whatever touches it. A gentler rub won't push things as far.",
+    floor: read_plan("""
+      .  .  .  .  ~  ~  ~  R  R
+      ~  .  s  .  .  .  .  .  .
+      ~  .  .  .  .  .  .  .  .
+      .  .  .  .  .  .  .  T  T
+      .  .  .  .  .  .  .  T  T
+      P  .  .  .  .  G  .  .  .
+      """),
+    solution: [placement("A2", -8), placement("F1", -12)],
+  },
+  Room {
+    name: "Second Helpings",
+    guest: "Amara",
+    goal: 4,
+    tip: "A guest keeps the charge that they're given, so a second scrap can top them up.",
+    floor: read_plan("""
+      .  .  .  P  .  .  .  .  .
+      .  .  .  .  .  .  .  .  .
+      .  ~  .  .  .  .  .  .  .
+      .  ~  .  .  .  s  .  .  .
+      .  ~  .  .  .  S  S  G  .
+      .  ~  .  .  .  s  .  .  .
+      """),
+    solution: [placement("B4", -12), placement("B6", -12)],
+  },
+  Room {
+    name: "Enter the Cat",
+    guest: "Oscar",
+    goal: 3,
+    tip: "The cat won't move for anyone. Once it's charged, though, it pushes like anything else.",
+    floor: read_plan("""
+      .  .  .  .  S  S  S  .  .
+      ~  .  .  .  .  .  .  .  G
+      ~  .  .  .  .  .  .  .  .
+      ~  .  .  .  .  .  s  .  .
+      .  C  .  .  .  .  .  .  .
+      .  .  .  .  .  .  .  P  .
+      """),
+    solution: [placement("A4", -12), placement("A2", -12)],
+  },
+  Room {
+    name: "Pass the Parcel",
+    guest: "Lena",
+    goal: 2,
+    tip: "Everything that's charged pushes and pulls. One good placement can set the whole room off.",
+    floor: read_plan("""
+      ~  ~  ~  .  .  .  .  r  .
+      .  .  .  .  .  .  .  r  .
+      .  .  .  +8 .  .  .  .  .
+      .  s  .  .  .  .  .  .  .
+      T  T  .  .  .  .  .  .  .
+      T  T  .  .  .  .  .  G  .
+      """),
+    solution: [placement("C1", 12)],
+  },
+  Room {
+    name: "Gone Fishing",
+    guest: "Mateo",
+    goal: 3,
+    tip: "That scrap isn't in line with the rug. Something else will have to hook it.",
+    floor: read_plan("""
+      T  T  .  .  .  .  .  .  .
+      T  T  .  .  .  .  r  .  .
+      .  ~  .  .  .  .  r  .  .
+      .  ~  .  .  .  .  r  .  P
+      .  ~  .  .  .  .  .  .  G
+      .  .  .  .  .  s  .  .  .
+      """),
+    solution: [placement("B3", -12), placement("B5", -12)],
+  },
+  Room {
+    name: "A Little Nudge",
+    guest: "Noor",
+    goal: 4,
+    tip: "The big charge is in the right column already. It only needs a shove from behind.",
+    floor: read_plan("""
+      ~  ~  .  .  .  +2 .  .  .
+      ~  ~  .  T  T  .  S  S  S
+      ~  ~  .  T  T  .  +8 .  .
+      ~  ~  .  .  .  .  .  .  .
+      .  .  .  .  .  .  .  .  .
+      .  .  .  .  .  .  G  .  .
+      """),
+    solution: [placement("A1", -7), placement("B1", 12)],
+  },
+  Room {
+    name: "Behind the Sofa",
+    guest: "Felix",
+    goal: 3,
+    tip: "Park one charge where it will be useful later, and bring a second to meet it.",
+    floor: read_plan("""
+      .  .  .  .  R  R  .  ~  ~
+      .  .  .  s  .  .  .  ~  ~
+      .  G  .  .  .  .  .  ~  ~
+      S  S  .  s  .  .  .  ~  ~
+      .  .  .  .  .  .  .  .  .
+      .  .  .  .  .  .  .  .  .
+      """),
+    solution: [placement("H4", -12), placement("I3", -12)],
+  },
+  Room {
+    name: "Yo-Yo",
+    guest: "Zuri",
+    goal: 3,
+    tip: "To make a scrap stay close, take nearly all of its charge away again.",
+    floor: read_plan("""
+      .  .  s  .  .  T  T  .  .
+      .  .  .  .  .  T  T  .  .
+      P  .  .  .  .  .  .  .  .
+      .  .  .  .  .  .  .  P  .
+      .  ~  ~  .  .  .  .  .  .
+      .  ~  ~  .  .  .  .  .  G
+      """),
+    solution: [placement("C5", -12), placement("C6", 5), placement("B5", -12)],
+  },
+  Room {
+    name: "Limbo",
+    guest: "Arlo",
+    goal: 3,
+    tip: "The ribbon has to come down to be charged, and then go back up.",
+    floor: read_plan("""
+      .  .  .  .  G  .  .  .  .
+      .  r  r  r  .  .  .  .  .
+      ~  .  .  .  .  T  T  .  .
+      ~  .  .  .  .  T  T  .  .
+      ~  .  .  .  .  s  .  .  .
+      ~  .  .  .  .  .  .  R  R
+      """),
+    solution: [placement("A5", -12), placement("A3", -10), placement("A5", -12)],
+  },
+  Room {
+    name: "Three Cheers",
+    guest: "Ines",
+    goal: 5,
+    tip: "Five units is a lot of static. Each delivery has to be richer than the guest already is.",
+    floor: read_plan("""
+      .  .  T  T  .  .  s  .  .
+      .  .  T  T  .  .  .  .  .
+      .  .  .  .  .  .  .  ~  .
+      .  .  .  .  .  s  .  ~  .
+      .  G  .  +6 .  .  .  ~  .
+      .  .  .  .  .  .  .  ~  .
+      """),
+    solution: [placement("H5", 12), placement("H4", 12), placement("H6", 12)],
+  },
+  Room {
+    name: "Many Happy Returns",
+    guest: "Grandma",
+    goal: 4,
+    tip: "It's her birthday, and she has seen every trick. Use them all.",
+    floor: read_plan("""
+      .  C  .  .  R  R  .  .  .
+      .  .  .  .  .  .  .  .  .
+      r  r  r  .  .  s  .  .  ~
+      .  .  T  T  .  .  .  .  ~
+      .  .  T  T  .  .  .  .  ~
+      G  .  .  0  .  .  .  .  ~
+      """),
+    solution: [placement("I6", -10), placement("I3", -11), placement("I6", -12)],
+  },
+]

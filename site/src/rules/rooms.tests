@@ -1,0 +1,90 @@
+import ./grid { columns, rows }
+import ./motion { is_tidy }
+import ./reaction { step }
+import ./things { Thing, max_charge }
+
+fn after(game: Game, move: Placement) -> Game? {
+  var next = game
+  while next.balloon_charge != move.charge {
+    if not next.rub(if next.balloon_charge < move.charge { :plastic } else { :wool }) {
+      return none
+    }
+  }
+
+  _ = next.place(move.square) catch _ { return none }
+  next
+}
+
+fn every_placement(room: Room) -> List<Placement> {
+  var moves = List<Placement>()
+  for y in 0..rows {
+    for x in 0..columns {
+      square = Square { x, y }
+      if not room.floor.has_rug_at(square) { continue }
+      for charge in -max_charge..=max_charge { moves.push(Placement { square, charge }) }
+    }
+  }
+
+  moves
+}
+
+// Tries every charge on every square of the rug, for up to `limit` placements.
+fn can_be_won_in(limit: Int, room: Room) -> Bool {
+  moves = every_placement(room)
+  var games: List<Game> = [room.start()], seen = Set<List<Thing>>()
+  for _ in 0..limit {
+    var next_games = List<Game>()
+    for game in games {
+      for move in moves {
+        next = after(game, move) else continue
+        if next.is_won() { return true }
+        if not seen.has(next.things) {
+          seen.add(next.things)
+          next_games.push(next)
+        }
+      }
+    }
+
+    games = next_games
+  }
+
+  false
+}
+
+test "a room starts tidy and still, with one guest and a name of its own" {
+  for room in all {
+    floor = room.floor
+    expect is_tidy(floor.things, floor.furniture)
+    expect step(floor.things, floor.furniture) == floor.things
+    expect floor.things.count(thing => thing.kind == :guest) == 1
+    expect all.count(other => other.name == room.name) == 1
+  }
+}
+
+test "the guest is across the room from every rug" {
+  for room in all {
+    for guest in room.floor.things.filter(thing => thing.kind == :guest) {
+      expect room.floor.rugs.all(
+        rug => rug.right_of(guest.area).abs() + rug.below(guest.area).abs() >= 5
+      )
+    }
+  }
+}
+
+test "a room's solution wins it" {
+  room = all[each(0..all.size)]
+  var game = room.start()
+  for move in room.solution {
+    game = after(game, move) else panic("a placement was refused")
+  }
+
+  expect game.is_won()
+}
+
+test "no room can be won under par" {
+  set_time_limit(120s)
+  expect all.filter(room => can_be_won_in(room.par() - 1, room)).map(room => room.name) == []
+
+  // The search does find a win where there is one.
+  expect can_be_won_in(2, all[4])
+}
