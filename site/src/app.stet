@@ -1,23 +1,33 @@
-import browser
-import ./art/brush { fresh_pen }
-import ./art/layout
-import ./art/scene
-import ./art/sprites { draw_sprites, sprites_at_rest }
-import ./rules/rooms
+// A puzzle in which a rubbed balloon sends its charge across a room, to make a guest's hair stand
+// up.
+import ./play
+import ./rules/game { Cloth }
+import ./views/board { Board }
+import ./views/panels { Goal }
+import ./words
 
-fn paint(canvas: HTMLCanvasElement) {
-  pen = fresh_pen(canvas, layout.width, layout.height) else return
-  room = rooms.all[0]
-  scene.draw_setting(pen, room.floor, 0, 0.0)
-  draw_sprites(pen, sprites_at_rest(room.floor.things), 0, room.goal, 0.0)
+live status = if play.playing is none {
+  words.status(play.room, play.attempt, play.notice)
+} else {
+  "Crackle…"
 }
 
 view Page() {
-  <canvas
-    id="room"
-    style.width="784px"
-    role="img"
-    aria-label="The room"
-    on.mount={paint(element)}
-  ></canvas>
+  <div class="party dark">
+    <header>
+      <h1><span>"Static"</span>" at the Party"</h1>
+    </header>
+    <main>
+      <Goal/>
+      <div class="stage">
+        <Board/>
+        <p id="status" role="status">{@status}</p>
+      </div>
+      <div class="controls">
+        for cloth in Cloth.all {
+          <button on.click={play.rub(cloth)}>"Rub on {cloth.label}"</button>
+        }
+      </div>
+    </main>
+  </div>
 }

@@ -1,7 +1,73 @@
-import test_tabs { TestColor, css, open_tab }
+import test_tabs { BrowserTab, css, wait }
+import ./helpers { color_on, contents, open_party, place, rub, said, score, settle }
 
-test "the first room's rug is drawn on B3, and its scrap on E3" with test_tabs {
-  tab = open_tab("/")
-  expect tab.color_at(css("#room"), 152.0, 324.0) == TestColor { r: 122, g: 82, b: 179, a: 255 }
-  expect tab.color_at(css("#room"), 392.0, 319.0) == TestColor { r: 255, g: 255, b: 255, a: 255 }
+with test_tabs
+
+const negative_blue = "#1f6fe0"
+const positive_red = "#dc3440"
+
+// There are gaps between the strands, so this looks at several points above Mia's head.
+fn is_hair_drawn_up(tab: BrowserTab) -> Bool {
+  [-4.0, -2.0, 0.0, 2.0].any(dx => color_on(tab, "H3", dx: dx, dy: -46.0) != color_on(tab, "H2"))
+}
+
+test "rubbing and placing sends the scrap to Mia, whose hair stands up" {
+  tab = open_party()
+  expect contents(tab) == "paper scrap on E3; guest on H3; table on E5 to F6; present on H6"
+  expect score(tab) == ["0 of 2", "0 par 1"]
+  expect color_on(tab, "E3", dy: -5.0) == "#ffffff"
+  expect not is_hair_drawn_up(tab)
+
+  rub(tab, -8)
+  expect said(tab).starts_with("A charge of −8 reaches 8 squares.")
+  place(tab, "B3")
+  expect said(tab) == "Mia's hair is standing on end!"
+  expect score(tab) == ["2 of 2", "1 par 1"]
+  expect contents(tab)
+    .starts_with("paper scrap on G3 with −2; guest on H3 with −2; your balloon on B3 with −4;")
+  wait(5s)
+  expect color_on(tab, "G3", dy: -5.0) == "#ffffff" and color_on(tab, "E3", dy: -5.0) != "#ffffff"
+  expect is_hair_drawn_up(tab)
+  expect color_on(tab, "H3", dx: 12.0, dy: 17.0) == negative_blue
+}
+
+test "too little charge leaves the scrap short of the guest" {
+  tab = open_party()
+  rub(tab, 4)
+  place(tab, "B3")
+  expect said(tab).starts_with("Not enough yet.") and score(tab) == ["0 of 2", "1 par 1"]
+  expect contents(tab).starts_with("paper scrap on E3 with +2; guest on H3;")
+  expect color_on(tab, "E3", dx: 12.0, dy: 17.0) == positive_red
+}
+
+test "a placement that can't do anything is explained, and isn't counted" {
+  tab = open_party()
+  place(tab, "B3")
+  expect said(tab) == "Nothing stirs, so that one's free. Rub the balloon first."
+  rub(tab, -13)
+  expect said(tab).starts_with("The balloon can't hold more than 12.")
+  place(tab, "B2")
+  expect said(tab).ends_with("Try another square, or another charge.")
+  tab.click(css("#room"))
+  expect said(tab).starts_with("No sneaking closer!")
+  expect score(tab) == ["0 of 2", "0 par 1"]
+}
+
+test "the figures keep pace with the picture, and a click during a reaction is ignored" {
+  tab = open_party()
+  rub(tab, -8)
+  tab.double_click("Set the balloon on B3")
+  tab.click("Set the balloon on B2")
+  expect said(tab) == "Crackle…" and score(tab) == ["0 of 2", "1 par 1"]
+  settle(tab)
+  expect score(tab) == ["2 of 2", "1 par 1"]
+}
+
+test "rubbing during a reaction skips to its end" {
+  tab = open_party()
+  rub(tab, -6)
+  tab.click("Set the balloon on B3")
+  rub(tab, -1)
+  expect said(tab).starts_with("A charge of −4 ")
+  expect contents(tab).starts_with("paper scrap on F3 with −3; guest on H3; table")
 }

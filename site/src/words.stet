@@ -1,6 +1,12 @@
 // The sentences that the page says about a game.
 import ./rules/grid { Area, Square }
-import ./rules/things { Thing }
+import ./rules/furniture { Furniture }
+import ./rules/game { Game, Refusal }
+import ./rules/rooms { Room }
+import ./rules/things { Thing, max_charge }
+
+// Something to tell the player about the last thing that they did.
+pub type Notice = refused(Refusal) | balloon_is_full
 
 pub fn signed(charge: Int) -> Text {
   if charge < 0 { "−{-charge}" } else if charge > 0 { "+{charge}" } else { "0" }
@@ -15,6 +21,39 @@ pub fn area_name(area: Area) -> Text {
 pub fn describe(thing: Thing) -> Text {
   charge = if thing.charge == 0 { "" } else { " with {signed(thing.charge)}" }
   "{thing.kind.label} on {area_name(thing.area)}{charge}"
+}
+
+pub fn describe_room(things: [Thing], furniture: [Furniture]) -> Text {
+  pieces = furniture.map(piece => "{piece.style.label} on {area_name(piece.area)}")
+  (things.map(describe) + pieces).join("; ")
+}
+
+pub fn status(room: Room, game: Game, notice: Notice?) -> Text {
+  if game.is_won() { return "{room.guest}'s hair is standing on end!" }
+  match notice {
+    some(:refused(:off_the_rug)) => "No sneaking closer! The balloon has to go on a purple rug."
+    some(:refused(:taken)) => "Something is on that square already."
+    some(:refused(:nothing_stirs)) if game.balloon_charge == 0 =>
+      "Nothing stirs, so that one's free. Rub the balloon first."
+    some(:refused(:nothing_stirs)) =>
+      "Nothing stirs, so that one's free. Try another square, or another charge."
+    some(:balloon_is_full) =>
+      "The balloon can't hold more than {max_charge}. Set it on a purple rug."
+    some(:refused(:already_won)) | none => next_step(game)
+  }
+}
+
+fn next_step(game: Game) -> Text {
+  if game.balloon_square is not none {
+    return "Not enough yet. Rub the balloon again, move it, or undo."
+  }
+
+  if game.balloon_charge == 0 {
+    return "Rub the balloon on the wool or the plastic to charge it."
+  }
+
+  reach = game.balloon_charge.abs().with_noun("square", "squares")
+  "A charge of {signed(game.balloon_charge)} reaches {reach}. Rub some more, or set the balloon on a purple rug."
 }
 
 expect describe(Thing { kind: :cat, area: Area { x: 1, y: 4 } }) == "cat on B5"

@@ -10,6 +10,12 @@ pub fn Floor.has_rug_at(self, square: Square) -> Bool {
   @rugs.any(rug => rug.overlaps(square.area()))
 }
 
+// In reading order.
+pub fn Floor.rug_squares(self) -> List<Square> {
+  squares = List.filled_by(columns * rows, i => Square { x: i % columns, y: i / columns })
+  squares.filter(square => @has_rug_at(square))
+}
+
 type Meaning = bare | rug | thing(Kind) | piece(Style)
 
 table meaning_of(mark: Str) -> Meaning? {

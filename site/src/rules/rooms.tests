@@ -1,4 +1,3 @@
-import ./grid { columns, rows }
 import ./motion { is_tidy }
 import ./reaction { step }
 import ./things { Thing, max_charge }
@@ -17,12 +16,8 @@ fn after(game: Game, move: Placement) -> Game? {
 
 fn every_placement(room: Room) -> List<Placement> {
   var moves = List<Placement>()
-  for y in 0..rows {
-    for x in 0..columns {
-      square = Square { x, y }
-      if not room.floor.has_rug_at(square) { continue }
-      for charge in -max_charge..=max_charge { moves.push(Placement { square, charge }) }
-    }
+  for square in room.floor.rug_squares() {
+    for charge in -max_charge..=max_charge { moves.push(Placement { square, charge }) }
   }
 
   moves

@@ -1,0 +1,40 @@
+import test_tabs { BrowserTab, TestColor, becomes_true, css, open_blank_tab, wait }
+import ./art/layout { center_of }
+import ./rules/rooms { placement }
+
+pub fn open_party() -> BrowserTab {
+  tab = open_blank_tab()
+  tab.visit("/")
+  tab.set_frame_rate(10)
+  tab
+}
+
+// A negative number of units is rubbed on the wool, and a positive one on the plastic.
+pub fn rub(tab: BrowserTab, units: Int) {
+  for _ in 0..units.abs() {
+    tab.click(if units < 0 { "Rub on wool" } else { "Rub on plastic" })
+  }
+}
+
+pub fn place(tab: BrowserTab, square: Str) {
+  tab.click("Set the balloon on {square}")
+  settle(tab)
+}
+
+pub fn settle(tab: BrowserTab) { expect becomes_true(20s, () => said(tab) != "Crackle…") }
+
+pub fn said(tab: BrowserTab) -> Text { tab.texts(css("#status")).join("") }
+
+pub fn score(tab: BrowserTab) -> List<Text> { tab.texts(css(".score dd")) }
+
+pub fn contents(tab: BrowserTab) -> Text { tab.name_of(css("#room")) }
+
+// The color of the next frame, at this offset from the middle of a square.
+pub fn color_on(tab: BrowserTab, square: Str, dx: F64 = 0.0, dy: F64 = 0.0) -> Text {
+  wait(100ms)
+  center = center_of(placement(square, 0).square.area())
+  scale = tab.bounding_box(css("#room")).width / layout.width
+  hex(tab.color_at(css("#room"), (center.x + dx) * scale, (center.y + dy) * scale))
+}
+
+pub fn hex(color: TestColor) -> Text { "#{color.r.hex(2)}{color.g.hex(2)}{color.b.hex(2)}" }

@@ -1,0 +1,47 @@
+// The cards beside the room.
+import browser
+import ../art/brush { Pen, at }
+import ../art/guest { draw_guest }
+import ../play
+import ../rules/rooms
+import ./animation { animate }
+import ./board { current_sprites }
+
+const portrait_size = 116.0
+
+fn draw_portrait(pen: Pen, time: F64) {
+  sprite = current_sprites().first_where(it => it.kind == :guest) else return
+  at(
+    pen,
+    portrait_size / 2.0,
+    78.0,
+    () => draw_guest(pen, play.room_index, sprite.hair_raised(play.room.goal), time),
+  )
+}
+
+pub view Goal() {
+  room = play.room
+
+  <section class="goal panel">
+    <hgroup>
+      <p>"Room {play.room_index + 1} of {rooms.all.size}"</p>
+      <h2>{room.name}</h2>
+    </hgroup>
+    <canvas
+      id="portrait"
+      aria-hidden="true"
+      on.mount={await animate(element, portrait_size, portrait_size, draw_portrait)}
+    ></canvas>
+    <dl class="score">
+      <div>
+        <dt>"{room.guest}'s charge"</dt>
+        <dd>"{play.guest_charge.abs()} "<small>"of {room.goal}"</small></dd>
+      </div>
+      <div>
+        <dt>"Placements"</dt>
+        <dd>"{play.attempt.placements.size} "<small>"par {room.par()}"</small></dd>
+      </div>
+    </dl>
+    <p class="tip">{room.tip}</p>
+  </section>
+}
