@@ -1,9 +1,9 @@
 // A puzzle in which a rubbed balloon sends its charge across a room, to make a guest's hair stand
 // up.
 import ./play
-import ./rules/game { Cloth }
 import ./views/board { Board }
 import ./views/panels { Goal }
+import ./views/rub_pad { RubPad }
 import ./words
 
 live status = if play.playing is none {
@@ -24,9 +24,7 @@ view Page() {
         <p id="status" role="status">{@status}</p>
       </div>
       <div class="controls">
-        for cloth in Cloth.all {
-          <button on.click={play.rub(cloth)}>"Rub on {cloth.label}"</button>
-        }
+        <RubPad/>
       </div>
     </main>
   </div>

@@ -1,5 +1,5 @@
 import test_tabs { BrowserTab, css, wait }
-import ./helpers { color_on, contents, open_party, place, rub, said, score, settle }
+import ./helpers { balloon_charge, color_on, contents, open_party, place, rub, said, score, settle }
 
 with test_tabs
 
@@ -70,4 +70,35 @@ test "rubbing during a reaction skips to its end" {
   rub(tab, -1)
   expect said(tab).starts_with("A charge of −4 ")
   expect contents(tab).starts_with("paper scrap on F3 with −3; guest on H3; table")
+}
+
+const pad = "#cloths"
+
+test "dragging back and forth on a cloth charges the balloon, and hovering doesn't" {
+  tab = open_party()
+  for x in [10.0, 130.0, 10.0] { tab.point_at(css(pad), x, 60.0) }
+  expect balloon_charge(tab) == "0"
+  tab.pointer_down()
+  for x in [130.0, 10.0] { tab.point_at(css(pad), x, 60.0) }
+  expect balloon_charge(tab) == "−4"
+
+  // Only the last of these moves is all on a cloth.
+  for x in [-100.0, -400.0, 180.0, 250.0] { tab.point_at(css(pad), x, 60.0) }
+  tab.pointer_up()
+  tab.point_at(css(pad), 170.0, 60.0)
+  expect balloon_charge(tab) == "−3"
+}
+
+test "a tap is one rub, an interrupted touch is none, and two fingers don't rub between them" {
+  tab = open_party()
+  tab.finger_down(css(pad), 280.0, 60.0)
+  tab.finger_up()
+  expect balloon_charge(tab) == "+1"
+  tab.finger_down(css(pad), 170.0, 20.0)
+  tab.finger_down(css(pad), 290.0, 100.0, finger: 2)
+  tab.finger_move(css(pad), 175.0, 20.0)
+  tab.finger_move(css(pad), 285.0, 100.0, finger: 2)
+  tab.cancel_touch()
+  for x in [170.0, 300.0] { tab.point_at(css(pad), x, 60.0) }
+  expect balloon_charge(tab) == "+1"
 }

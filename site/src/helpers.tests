@@ -29,6 +29,10 @@ pub fn score(tab: BrowserTab) -> List<Text> { tab.texts(css(".score dd")) }
 
 pub fn contents(tab: BrowserTab) -> Text { tab.name_of(css("#room")) }
 
+pub fn balloon_charge(tab: BrowserTab) -> Text {
+  tab.name_of(css("#cloths")).replace("Your balloon has a charge of ", "")
+}
+
 // The color of the next frame, at this offset from the middle of a square.
 pub fn color_on(tab: BrowserTab, square: Str, dx: F64 = 0.0, dy: F64 = 0.0) -> Text {
   wait(100ms)

@@ -49,7 +49,7 @@ fn next_step(game: Game) -> Text {
   }
 
   if game.balloon_charge == 0 {
-    return "Rub the balloon on the wool or the plastic to charge it."
+    return "Drag the yellow balloon back and forth on the wool or the plastic to charge it."
   }
 
   reach = game.balloon_charge.abs().with_noun("square", "squares")

@@ -1,0 +1,73 @@
+// The card on which the player rubs the balloon, by dragging it or with a button.
+import browser
+import icons { Icon }
+import ../art/brush { Pen }
+import ../art/cloths
+import ../art/layout { Point }
+import ../play
+import ../rubbing { Stroke, cloth_under }
+import ../rules/game { Cloth }
+import ../words { signed }
+import ./animation { animate }
+
+fn point_of(event: PointerEvent) -> Point {
+  Point { x: event.x, y: event.y } * (cloths.width / event.width)
+}
+
+pub view RubPad() {
+  var stroke: Stroke? = none
+
+  fn begin(event: PointerEvent) {
+    if event.button == 0 { @stroke = Stroke { pointer: event.id, at: point_of(event) } }
+  }
+
+  fn follow(event: PointerEvent) {
+    var current = @stroke else return
+    if current.pointer != event.id { return }
+    for cloth in current.move_to(point_of(event)) { play.rub(cloth) }
+    @stroke = current
+  }
+
+  // A tap is too short for a rub, but it counts as one, so that it doesn't seem to be ignored.
+  fn finish(event: PointerEvent) {
+    current = @stroke else return
+    if current.pointer != event.id { return }
+    if not current.has_rubbed and cloth_under(current.at) is some(cloth) { play.rub(cloth) }
+    @stroke = none
+  }
+
+  fn draw(pen: Pen, time: F64) {
+    cloths.draw_cloths(pen)
+
+    // The balloon is faint here while it's on the rug.
+    pen.global_alpha = if play.attempt.balloon_square is none or @stroke is not none {
+      1.0
+    } else {
+      0.6
+    }
+
+    cloths.draw_held_balloon(pen, @stroke?.at else cloths.middle, play.balloon_charge, time)
+    pen.global_alpha = 1.0
+  }
+
+  <section class="pad panel">
+    <canvas
+      id="cloths"
+      role="img"
+      aria-label="Your balloon has a charge of {signed(play.balloon_charge)}"
+      on.mount={await animate(element, cloths.width, cloths.height, (pen, time) => draw(pen, time))}
+      on.pointerdown={begin(event)}
+      on.pointermove={follow(event)}
+      on.pointerup={finish(event)}
+      on.pointercancel={@stroke = none}
+    ></canvas>
+    <div class="buttons">
+      for cloth in Cloth.all {
+        <button on.click={play.rub(cloth)}>
+          <Icon name={if cloth.gives < 0 { icons.minus } else { icons.plus }}/>
+          "Rub on {cloth.label}"
+        </button>
+      }
+    </div>
+  </section>
+}
