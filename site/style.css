@@ -103,6 +103,55 @@ canvas { display: block; width: 100%; }
 .controls { grid-area: controls; display: flex; flex-direction: column; gap: 12px; }
 .controls button { min-height: 42px; touch-action: manipulation; }
 
+.buttons { display: flex; gap: 6px; }
+.buttons button { flex: 1; padding-inline: 6px; white-space: nowrap; }
+
+#cloths {
+  aspect-ratio: 308 / 128;
+  margin-bottom: 8px;
+  border-radius: 14px;
+  cursor: grab;
+  touch-action: none;
+}
+
+#cloths:active { cursor: grabbing; }
+
+.total { color: var(--gold); }
+.stars { display: inline-flex; gap: 0.1em; color: #7d649c; }
+.stars svg { display: block; width: 1em; height: 1em; }
+.stars .earned svg { color: var(--gold); fill: var(--gold); }
+
+.victory { display: grid; gap: 12px; padding-top: 24px; text-align: center; }
+.victory .stars { justify-self: center; font-size: 3rem; }
+
+@media (prefers-reduced-motion: no-preference) {
+  .victory .earned { animation: pop 0.5s cubic-bezier(0.3, 1.8, 0.6, 1) backwards; }
+  .victory .earned:nth-child(2) { animation-delay: 0.15s; }
+  .victory .earned:nth-child(3) { animation-delay: 0.3s; }
+}
+
+@keyframes pop { from { scale: 0; rotate: -90deg; } }
+
+dialog { background: var(--panel); color: var(--cream); }
+dialog header { display: flex; align-items: center; justify-content: space-between; }
+dialog h2 { margin: 0; font-size: 1.4rem; font-weight: 700; }
+
+.rooms { width: min(1040px, 100vw - 24px); max-width: none; }
+
+.rooms ol {
+  display: grid;
+  grid-template-columns: repeat(auto-fill, minmax(150px, 1fr));
+  gap: 8px;
+  padding: 0;
+  list-style: none;
+}
+
+.rooms li { margin: 0; }
+.rooms li button { flex-direction: column; gap: 6px; width: 100%; height: 100%; padding: 6px 6px 10px; }
+.rooms [aria-current="true"] { box-shadow: 0 0 0 2px var(--gold); }
+.rooms canvas { aspect-ratio: 784 / 636; border-radius: 8px; }
+.rooms .name { font-size: 0.75rem; white-space: normal; }
+
 @media (max-width: 800px) {
   .party { max-width: 620px; padding: 0 10px 16px; }
   .party > header { height: 52px; }

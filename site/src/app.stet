@@ -1,10 +1,14 @@
 // A puzzle in which a rubbed balloon sends its charge across a room, to make a guest's hair stand
 // up.
+import icons { Icon }
 import ./play
 import ./views/board { Board }
 import ./views/panels { Goal }
+import ./views/results { RoomList, Victory }
 import ./views/rub_pad { RubPad }
 import ./words
+
+var is_choosing_room = false
 
 live status = if play.playing is none {
   words.status(play.room, play.attempt, play.notice)
@@ -16,6 +20,10 @@ view Page() {
   <div class="party dark">
     <header>
       <h1><span>"Static"</span>" at the Party"</h1>
+      <button class="ghost" aria-label="Rooms" on.click={@is_choosing_room = true}>
+        <Icon name={icons.layout_grid}/><span class="wide-only">"Rooms"</span>
+        <span class="total">"★ {play.total_stars}"</span>
+      </button>
     </header>
     <main>
       <Goal/>
@@ -24,8 +32,13 @@ view Page() {
         <p id="status" role="status">{@status}</p>
       </div>
       <div class="controls">
-        <RubPad/>
+        if play.is_celebrating {
+          <Victory on.show_rooms={@is_choosing_room = true}/>
+        } else {
+          <RubPad/>
+        }
       </div>
     </main>
+    if @is_choosing_room { <RoomList on.close={@is_choosing_room = false}/> }
   </div>
 }

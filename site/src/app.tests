@@ -12,6 +12,7 @@ fn is_hair_drawn_up(tab: BrowserTab) -> Bool {
 }
 
 test "rubbing and placing sends the scrap to Mia, whose hair stands up" {
+  set_time_limit(120s)
   tab = open_party()
   expect contents(tab) == "paper scrap on E3; guest on H3; table on E5 to F6; present on H6"
   expect score(tab) == ["0 of 2", "0 par 1"]

@@ -9,6 +9,11 @@ pub fn open_party() -> BrowserTab {
   tab
 }
 
+pub fn enter(tab: BrowserTab, room_number: Int) {
+  tab.click("Rooms")
+  tab.click(css(".rooms li:nth-child({room_number}) button"))
+}
+
 // A negative number of units is rubbed on the wool, and a positive one on the plastic.
 pub fn rub(tab: BrowserTab, units: Int) {
   for _ in 0..units.abs() {

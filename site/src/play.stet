@@ -1,8 +1,10 @@
 // The game that's being played, and what the player can do to it.
+import storage
 import ./replay { Replay }
 import ./rules/game { Cloth, Refusal }
 import ./rules/grid { Square }
-import ./rules/rooms
+import ./rules/progress { Progress }
+import ./rules/rooms { Room }
 import ./words { Notice }
 
 pub var room_index = 0
@@ -10,6 +12,9 @@ pub var attempt = rooms.all[0].start()
 pub var playing: Replay? = none
 pub var notice: Notice? = none
 
+live saved = storage.slot("progress", Progress {})
+
+pub live total_stars = rooms.all.sum(it => stars_in(it))
 pub live room = rooms.all[@room_index]
 
 // `attempt` is ahead of the picture during a replay, so the page's figures come from these.
@@ -20,6 +25,10 @@ pub live balloon_charge =
   @shown.first_where(thing => thing.kind == :own_balloon)?.charge else @attempt.balloon_charge
 
 pub live is_celebrating = @playing is none and @attempt.is_won()
+
+pub fn stars_in(chosen: Room) -> Int { @saved.value.stars(chosen.name, chosen.par()) }
+
+task resume { enter(rooms.all.find_where(it => stars_in(it) == 0) else 0) }
 
 pub fn enter(index: Int) {
   @room_index = index
@@ -46,7 +55,10 @@ pub fn place(square: Square) {
 
   @notice = none
   @playing = Replay(positions)
+  if @attempt.is_won() { record_win(@room.name, @attempt.placements.size) }
 }
+
+fn record_win(take name: Text, placements: Int) { @saved.change(it => it.record(name, placements)) }
 
 task run_replay {
   run while @playing is not none
