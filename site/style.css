@@ -116,6 +116,10 @@ canvas { display: block; width: 100%; }
 
 #cloths:active { cursor: grabbing; }
 
+.ledger { display: flex; justify-content: space-between; gap: 4px; margin: 0; padding-block: 10px; }
+.ledger > div { display: block; text-align: center; }
+.ledger dd { font-size: 1.1rem; font-weight: 700; }
+
 .total { color: var(--gold); }
 .stars { display: inline-flex; gap: 0.1em; color: #7d649c; }
 .stars svg { display: block; width: 1em; height: 1em; }

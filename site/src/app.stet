@@ -3,7 +3,7 @@
 import icons { Icon }
 import ./play
 import ./views/board { Board }
-import ./views/panels { Goal }
+import ./views/panels { Actions, Goal, Ledger }
 import ./views/results { RoomList, Victory }
 import ./views/rub_pad { RubPad }
 import ./words
@@ -37,6 +37,8 @@ view Page() {
         } else {
           <RubPad/>
         }
+        <Actions/>
+        <Ledger/>
       </div>
     </main>
     if @is_choosing_room { <RoomList on.close={@is_choosing_room = false}/> }

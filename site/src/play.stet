@@ -1,16 +1,20 @@
 // The game that's being played, and what the player can do to it.
 import storage
+import extra/undo { History }
 import ./replay { Replay }
-import ./rules/game { Cloth, Refusal }
+import ./rules/game { Cloth, Game }
 import ./rules/grid { Square }
+import ./rules/hints { hint_for }
 import ./rules/progress { Progress }
 import ./rules/rooms { Room }
+import ./rules/things { total_charge }
 import ./words { Notice }
 
 pub var room_index = 0
 pub var attempt = rooms.all[0].start()
 pub var playing: Replay? = none
 pub var notice: Notice? = none
+var history = History<Game>.new()
 
 live saved = storage.slot("progress", Progress {})
 
@@ -24,6 +28,12 @@ pub live guest_charge = @shown.sum(thing => if thing.kind == :guest { thing.char
 pub live balloon_charge =
   @shown.first_where(thing => thing.kind == :own_balloon)?.charge else @attempt.balloon_charge
 
+live still_to_drain = total_charge(@shown) - total_charge(@attempt.position())
+pub live drained = @attempt.drained - @still_to_drain
+pub live charge_in_room = @attempt.charge_in_room() + @still_to_drain
+
+pub live can_undo = @history.can_undo()
+pub live has_begun = @attempt != @room.start()
 pub live is_celebrating = @playing is none and @attempt.is_won()
 
 pub fn stars_in(chosen: Room) -> Int { @saved.value.stars(chosen.name, chosen.par()) }
@@ -33,7 +43,24 @@ task resume { enter(rooms.all.find_where(it => stars_in(it) == 0) else 0) }
 pub fn enter(index: Int) {
   @room_index = index
   @attempt = rooms.all[index].start()
+  @history.clear()
   catch_up()
+}
+
+pub fn take_back() {
+  @history.undo(edit @attempt)
+  catch_up()
+}
+
+pub fn start_over() {
+  if @has_begun { @history.record(@attempt) }
+  @attempt = @room.start()
+  catch_up()
+}
+
+pub fn ask_for_hint() {
+  advice = hint_for(@attempt.placements, @room.solution) else return
+  if not @attempt.is_won() { @notice = :hint(advice) }
 }
 
 // Brings the picture up to date with the game.
@@ -43,16 +70,23 @@ fn catch_up() {
 }
 
 pub fn rub(cloth: Cloth) {
-  if @attempt.rub(cloth) { catch_up() } else { @notice = :balloon_is_full }
+  has_rubbed = @attempt.rub(cloth)
+  if has_rubbed { @playing = none }
+
+  // A hint stays up while the player rubs the balloon to the charge that it names.
+  if @notice is some(:hint(_)) { return }
+  @notice = if has_rubbed { none } else { :balloon_is_full }
 }
 
 pub fn place(square: Square) {
   if @playing is not none { return }
+  before = @attempt
   positions = @attempt.place(square) catch refusal {
     @notice = :refused(refusal)
     return
   }
 
+  @history.record(before)
   @notice = none
   @playing = Replay(positions)
   if @attempt.is_won() { record_win(@room.name, @attempt.placements.size) }

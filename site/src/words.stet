@@ -2,11 +2,12 @@
 import ./rules/grid { Area, Square }
 import ./rules/furniture { Furniture }
 import ./rules/game { Game, Refusal }
+import ./rules/hints { Hint }
 import ./rules/rooms { Room }
 import ./rules/things { Thing, max_charge }
 
 // Something to tell the player about the last thing that they did.
-pub type Notice = refused(Refusal) | balloon_is_full
+pub type Notice = refused(Refusal) | balloon_is_full | hint(Hint)
 
 pub fn signed(charge: Int) -> Text {
   if charge < 0 { "−{-charge}" } else if charge > 0 { "+{charge}" } else { "0" }
@@ -39,6 +40,12 @@ pub fn status(room: Room, game: Game, notice: Notice?) -> Text {
       "Nothing stirs, so that one's free. Try another square, or another charge."
     some(:balloon_is_full) =>
       "The balloon can't hold more than {max_charge}. Set it on a purple rug."
+    some(:hint(:place(move))) =>
+      "Hint: rub the balloon to {signed(move.charge)}, and set it on {move.square.name()}."
+    some(:hint(:undo(count))) => {
+      placements = count.with_noun("placement", "placements")
+      "Hint: the way I know goes differently. Undo {placements} and ask again."
+    }
     some(:refused(:already_won)) | none => next_step(game)
   }
 }

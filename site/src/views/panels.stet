@@ -1,9 +1,12 @@
 // The cards beside the room.
 import browser
+import icons { Icon }
 import ../art/brush { Pen, at }
 import ../art/guest { draw_guest }
 import ../play
 import ../rules/rooms
+import ../rules/things { total_charge }
+import ../words { signed }
 import ./animation { animate }
 import ./board { current_sprites }
 
@@ -44,4 +47,28 @@ pub view Goal() {
     </dl>
     <p class="tip">{room.tip}</p>
   </section>
+}
+
+pub view Actions() {
+  <div class="buttons">
+    <button disabled={not play.can_undo} on.click={play.take_back()}>
+      <Icon name={icons.undo_2}/>"Undo"
+    </button>
+    <button disabled={not play.has_begun} on.click={play.start_over()}>
+      <Icon name={icons.rotate_ccw}/>"Start over"
+    </button>
+    <button disabled={play.is_celebrating} on.click={play.ask_for_hint()}>
+      <Icon name={icons.lightbulb}/>"Hint"
+    </button>
+  </div>
+}
+
+// Where all of the room's charge has come from and gone.
+pub view Ledger() {
+  <dl class="ledger panel" aria-label="The room's total charge">
+    <div><dt>"At first"</dt><dd>{signed(total_charge(play.room.floor.things))}</dd></div>
+    <div><dt>"Rubbed in"</dt><dd>{signed(play.attempt.rubbed)}</dd></div>
+    <div><dt>"Drained"</dt><dd>{signed(play.drained)}</dd></div>
+    <div><dt>"In the room"</dt><dd>{signed(play.charge_in_room)}</dd></div>
+  </dl>
 }
