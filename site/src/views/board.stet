@@ -1,13 +1,38 @@
 // The picture of the room, with a button over each square of its rugs.
 import browser
 import ../art/brush { Pen }
+import ../art/effects { draw_confetti, draw_sparks }
+import ../art/guides { draw_arrows, draw_hint, draw_reach }
 import ../art/layout { Point, corner_of, square_size, square_under }
 import ../art/scene { draw_setting }
 import ../art/sprites { Sprite, draw_sprites, sprites_at_rest, sprites_between }
 import ../play
 import ../rules/grid { Square }
+import ../rules/motion { slide }
+import ../rules/sharing { share }
+import ../rules/things { Thing }
 import ../words
 import ./animation { animate }
+
+// The square that has the pointer or the keyboard's focus.
+var pointed: Square? = none
+
+// The position that there would be if the balloon were set down on that square.
+live planned = plan(@pointed)
+
+// The reach that's shown is that of the thing that's pointed at, or else of the player's balloon.
+live inspected = thing_on(@pointed) else play.shown.first_where(it => it.kind == :own_balloon)
+
+fn plan(target: Square?) -> List<Thing>? {
+  square = try target
+  if play.playing is not none or not play.attempt.can_place_at(square) { return none }
+  play.attempt.with_balloon_at(square)
+}
+
+fn thing_on(target: Square?) -> Thing? {
+  square = try target
+  (@planned else play.shown).first_where(thing => thing.area.overlaps(square.area()))
+}
 
 pub fn current_sprites() -> List<Sprite> {
   replay = play.playing else return sprites_at_rest(play.shown)
@@ -16,7 +41,25 @@ pub fn current_sprites() -> List<Sprite> {
 
 fn draw(pen: Pen, time: F64) {
   draw_setting(pen, play.room.floor, play.room_index, time)
+  if not play.is_celebrating and @inspected is some(thing) { draw_reach(pen, thing) }
+  if play.notice is some(:hint(:place(move))) { draw_hint(pen, move.square, move.charge, time) }
   draw_sprites(pen, current_sprites(), play.room_index, play.room.goal, time)
+  if @planned is some(things) { draw_plan(pen, things, time) }
+  if play.playing is some(replay) and replay.is_spark() {
+    draw_sparks(pen, replay.from(), replay.to(), replay.progress)
+  }
+
+  if play.is_celebrating { draw_confetti(pen, time) }
+}
+
+// Only the first movement is given away, which leaves the rest for the player to work out.
+fn draw_plan(pen: Pen, things: [Thing], time: F64) {
+  balloon = sprites_at_rest(things[things.size - 1..])
+  pen.global_alpha = 0.7
+  draw_sprites(pen, balloon, play.room_index, play.room.goal, time)
+  pen.global_alpha = 1.0
+  shared = share(things)
+  draw_arrows(pen, shared, slide(shared, play.room.floor.furniture), time)
 }
 
 fn square_of(event: PointerEvent) -> Square? {
@@ -24,7 +67,7 @@ fn square_of(event: PointerEvent) -> Square? {
 }
 
 pub view Board() {
-  <div class="board">
+  <div class="board" on.pointermove={@pointed = square_of(event)} on.pointerleave={@pointed = none}>
     <canvas
       id="room"
       role="img"
@@ -45,6 +88,8 @@ view Spot(square: Square) {
     style.left="{100.0 * corner.x / layout.width}%"
     style.top="{100.0 * corner.y / layout.height}%"
     style.width="{100.0 * square_size / layout.width}%"
+    on.focus={@pointed = square}
+    on.blur={@pointed = none}
     on.click={play.place(square)}
   ></button>
 }

@@ -1,0 +1,32 @@
+import test_tabs { BrowserTab, css }
+import ../helpers { color_on, enter, open_party, rub }
+
+with test_tabs
+
+fn is_tinted(tab: BrowserTab, square: Str) -> Bool {
+  color_on(tab, square, dx: -28.0, dy: 20.0) is not ("#fbecd2" | "#f4dfbd")
+}
+
+test "aiming shows how far the balloon reaches, and which way things will start to move" {
+  set_time_limit(120s)
+  tab = open_party()
+  rub(tab, -4)
+  expect not is_tinted(tab, "C3")
+  tab.hover("Set the balloon on B3")
+  expect ["C3", "F3", "G3", "B6", "C2"].map(square => is_tinted(tab, square))
+    == [true, true, false, true, false]
+  expect color_on(tab, "E3", dx: -45.0) == brush.gold
+    and color_on(tab, "E3", dx: 45.0) != brush.gold
+  tab.hover("Hint")
+  expect not is_tinted(tab, "C3")
+}
+
+test "pointing at a charged thing shows its reach, and a hint marks its square" {
+  set_time_limit(120s)
+  tab = open_party()
+  enter(tab, 3)
+  tab.point_at(css("#room"), 312.0, 324.0)
+  expect is_tinted(tab, "D6") and not is_tinted(tab, "E6")
+  tab.click("Hint")
+  expect color_on(tab, "A3", dy: -9.0) == "#dc3440" and color_on(tab, "A2", dy: -9.0) == "#7a52b3"
+}
