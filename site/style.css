@@ -11,11 +11,12 @@
   --gold: #ffcf3f;
   --cream: #fff6e6;
   --lilac: #cdb9e8;
+  background: var(--night);
 }
 
 body {
   min-height: 100dvh;
-  background: radial-gradient(ellipse at 40% 0, #40235c, var(--night) 70%) fixed var(--night);
+  background: radial-gradient(ellipse at 40% 0, #40235c, var(--night) 70%);
 }
 
 /* The room is as large as it can be while all of it fits in the window. */
@@ -77,7 +78,7 @@ canvas { display: block; width: 100%; }
 
 .spot:focus-visible { outline: 3px solid white; outline-offset: -3px; }
 
-#status { min-height: 3em; margin: 14px 0 0; font-size: 1.1rem; text-align: center; }
+#status { min-height: 3em; color: var(--cream); margin: 14px 0 0; font-size: 1.1rem; text-align: center; }
 
 .panel { padding: 16px; border-radius: 18px; background: var(--panel); }
 .panel h2 { margin: 0; font-size: 1.4rem; font-weight: 700; }
@@ -167,5 +168,6 @@ dialog h2 { margin: 0; font-size: 1.4rem; font-weight: 700; }
   .score { flex-direction: row; gap: 20px; }
   .score dd { font-size: 1.15rem; }
   .tip { font-size: 0.875rem; }
+  #cloths { max-width: 280px; margin-inline: auto; }
   #status { margin-top: 8px; font-size: 0.9rem; }
 }

@@ -15,7 +15,7 @@ test "rubbing and placing sends the scrap to Mia, whose hair stands up" {
   set_time_limit(120s)
   tab = open_party()
   expect contents(tab) == "paper scrap on E3; guest on H3; table on E5 to F6; present on H6"
-  expect score(tab) == ["0 of 2", "0 par 1"]
+  expect score(tab) == ["0 goal 2", "0 par 1"]
   expect color_on(tab, "E3", dy: -5.0) == "#ffffff"
   expect not is_hair_drawn_up(tab)
 
@@ -23,7 +23,7 @@ test "rubbing and placing sends the scrap to Mia, whose hair stands up" {
   expect said(tab).starts_with("A charge of −8 reaches 8 squares.")
   place(tab, "B3")
   expect said(tab) == "Mia's hair is standing on end!"
-  expect score(tab) == ["2 of 2", "1 par 1"]
+  expect score(tab) == ["2 goal 2", "1 par 1"]
   expect contents(tab)
     .starts_with("paper scrap on G3 with −2; guest on H3 with −2; your balloon on B3 with −4;")
   wait(5s)
@@ -36,7 +36,7 @@ test "too little charge leaves the scrap short of the guest" {
   tab = open_party()
   rub(tab, 4)
   place(tab, "B3")
-  expect said(tab).starts_with("Not enough yet.") and score(tab) == ["0 of 2", "1 par 1"]
+  expect said(tab).starts_with("Not enough yet.") and score(tab) == ["0 goal 2", "1 par 1"]
   expect contents(tab).starts_with("paper scrap on E3 with +2; guest on H3;")
   expect color_on(tab, "E3", dx: 12.0, dy: 17.0) == positive_red
 }
@@ -51,7 +51,7 @@ test "a placement that can't do anything is explained, and isn't counted" {
   expect said(tab).ends_with("Try another square, or another charge.")
   tab.click(css("#room"))
   expect said(tab).starts_with("No sneaking closer!")
-  expect score(tab) == ["0 of 2", "0 par 1"]
+  expect score(tab) == ["0 goal 2", "0 par 1"]
 }
 
 test "the figures keep pace with the picture, and a click during a reaction is ignored" {
@@ -59,9 +59,9 @@ test "the figures keep pace with the picture, and a click during a reaction is i
   rub(tab, -8)
   tab.double_click("Set the balloon on B3")
   tab.click("Set the balloon on B2")
-  expect said(tab) == "Crackle…" and score(tab) == ["0 of 2", "1 par 1"]
+  expect said(tab) == "Crackle…" and score(tab) == ["0 goal 2", "1 par 1"]
   settle(tab)
-  expect score(tab) == ["2 of 2", "1 par 1"]
+  expect score(tab) == ["2 goal 2", "1 par 1"]
 }
 
 test "rubbing during a reaction skips to its end" {
@@ -102,4 +102,14 @@ test "a tap is one rub, an interrupted touch is none, and two fingers don't rub 
   tab.cancel_touch()
   for x in [170.0, 300.0] { tab.point_at(css(pad), x, 60.0) }
   expect balloon_charge(tab) == "+1"
+}
+
+test "it fits a small phone, and can be played there by touch" {
+  tab = open_party()
+  tab.resize(340, 700)
+  expect not tab.overflows_horizontally(css("html, button, .panel"))
+  for _ in 0..8 { tab.tap("Rub on wool") }
+  tab.tap("Set the balloon on B3")
+  settle(tab)
+  expect tab.is_visible("Hair-raising!") and not tab.overflows_horizontally(css("html"))
 }

@@ -43,7 +43,7 @@ test "doing just what the hints say wins the last room at par" {
     helpers.place(tab, square)
   }
 
-  expect score(tab) == ["4 of 4", "3 par 3"] and tab.is_disabled("Hint")
+  expect score(tab) == ["4 goal 4", "3 par 3"] and tab.is_disabled("Hint")
   tab.click("See your stars")
   expect tab.is_visible("3 of 48 stars")
 }

@@ -17,16 +17,10 @@ pub fn draw_reach(pen: Pen, source: Thing) {
       if strength == 0 { continue }
       corner = corner_of(area)
       at(pen, corner.x, corner.y, () => {
-        pen.global_alpha = 0.13 + 0.025 * F64(strength)
-        box(
-          pen,
-          4.0,
-          4.0,
-          square_size - 8.0,
-          square_size - 8.0,
-          charge_color(source.charge),
-          radius: 12.0,
-        )
+        tile = square_size - 8.0
+        box(pen, 4.0, 4.0, tile, tile, "white", radius: 12.0)
+        pen.global_alpha = 0.15 + 0.025 * F64(strength)
+        box(pen, 4.0, 4.0, tile, tile, charge_color(source.charge), radius: 12.0)
       })
     }
   }

@@ -1,13 +1,16 @@
 // The whole picture of a room.
 import ../rules/floor { Floor }
+import ../rules/things { Thing }
 import ./brush { Pen }
 import ./furnishings { draw_furniture }
+import ./guides { draw_reach }
 import ./scenery { draw_floor, draw_rug, draw_wall }
 
-// Draws the parts of a room that never move.
-pub fn draw_setting(pen: Pen, floor: Floor, room_index: Int, time: F64) {
+// Draws the parts of a room that never move, with the reach of `source` marked on the floor.
+pub fn draw_setting(pen: Pen, floor: Floor, room_index: Int, time: F64, source: Thing? = none) {
   draw_wall(pen, room_index, time)
   draw_floor(pen)
+  if source is some(thing) { draw_reach(pen, thing) }
   for rug in floor.rugs { draw_rug(pen, rug) }
   for piece in floor.furniture { draw_furniture(pen, piece, time) }
 }

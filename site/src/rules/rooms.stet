@@ -27,7 +27,7 @@ pub const all: List<Room> = [
     name: "First Spark",
     guest: "Mia",
     goal: 2,
-    tip: "A charged balloon pulls the paper in. They touch, share the charge, and fly apart.",
+    tip: "Make Mia's hair stand up! A charged balloon pulls the paper in, shares its charge, and flings it away.",
     floor: read_plan("""
       .  .  .  .  .  .  .  .  .
       .  ~  .  .  .  .  .  .  .
@@ -130,7 +130,7 @@ pub const all: List<Room> = [
   },
   Room {
     name: "Enter the Cat",
-    guest: "Oscar",
+    guest: "Grandpa",
     goal: 3,
     tip: "The cat won't move for anyone. Once it's charged, though, it pushes like anything else.",
     floor: read_plan("""

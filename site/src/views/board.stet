@@ -40,8 +40,8 @@ pub fn current_sprites() -> List<Sprite> {
 }
 
 fn draw(pen: Pen, time: F64) {
-  draw_setting(pen, play.room.floor, play.room_index, time)
-  if not play.is_celebrating and @inspected is some(thing) { draw_reach(pen, thing) }
+  source = if play.is_celebrating { none } else { @inspected }
+  draw_setting(pen, play.room.floor, play.room_index, time, source: source)
   if play.notice is some(:hint(:place(move))) { draw_hint(pen, move.square, move.charge, time) }
   draw_sprites(pen, current_sprites(), play.room_index, play.room.goal, time)
   if @planned is some(things) { draw_plan(pen, things, time) }

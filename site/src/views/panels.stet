@@ -38,7 +38,7 @@ pub view Goal() {
     <dl class="score">
       <div>
         <dt>"{room.guest}'s charge"</dt>
-        <dd>"{play.guest_charge.abs()} "<small>"of {room.goal}"</small></dd>
+        <dd>"{play.guest_charge.abs()} "<small>"goal {room.goal}"</small></dd>
       </div>
       <div>
         <dt>"Placements"</dt>

@@ -39,11 +39,11 @@ test "the next room starts afresh, and choosing the current room loses nothing" 
   rub(tab, -8)
   place(tab, "B3")
   tab.click("Next room")
-  expect tab.is_visible("Room 2 of 16") and score(tab) == ["0 of 2", "0 par 1"]
+  expect tab.is_visible("Room 2 of 16") and score(tab) == ["0 goal 2", "0 par 1"]
   rub(tab, -4)
   place(tab, "A3")
   enter(tab, 2)
-  expect score(tab) == ["0 of 2", "1 par 1"]
+  expect score(tab) == ["0 goal 2", "1 par 1"]
 }
 
 test "leaving during a winning reaction keeps the win, and none of it follows the player" {
@@ -51,7 +51,7 @@ test "leaving during a winning reaction keeps the win, and none of it follows th
   rub(tab, -8)
   tab.click("Set the balloon on B3")
   enter(tab, 3)
-  expect score(tab) == ["0 of 3", "0 par 1"] and not tab.is_visible("Crackle…")
+  expect score(tab) == ["0 goal 3", "0 par 1"] and not tab.is_visible("Crackle…")
   tab.click("Rooms")
   expect tab.is_visible("3 of 48 stars")
 }

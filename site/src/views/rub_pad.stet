@@ -38,16 +38,7 @@ pub view RubPad() {
 
   fn draw(pen: Pen, time: F64) {
     cloths.draw_cloths(pen)
-
-    // The balloon is faint here while it's on the rug.
-    pen.global_alpha = if play.attempt.balloon_square is none or @stroke is not none {
-      1.0
-    } else {
-      0.6
-    }
-
     cloths.draw_held_balloon(pen, @stroke?.at else cloths.middle, play.balloon_charge, time)
-    pen.global_alpha = 1.0
   }
 
   <section class="pad panel">
