@@ -83,11 +83,26 @@ test "dragging back and forth on a cloth charges the balloon, and hovering doesn
   for x in [130.0, 10.0] { tab.point_at(css(pad), x, 60.0) }
   expect balloon_charge(tab) == "−4"
 
-  // Only the last of these moves is all on a cloth.
-  for x in [-100.0, -400.0, 180.0, 250.0] { tab.point_at(css(pad), x, 60.0) }
+  // Moving off the cloths or over the other one does nothing, until a new stroke begins.
+  for x in [-8.0, -400.0, 180.0, 290.0] { tab.point_at(css(pad), x, 60.0) }
   tab.pointer_up()
   tab.point_at(css(pad), 170.0, 60.0)
+  expect balloon_charge(tab) == "−4"
+  tab.pointer_down()
+  tab.point_at(css(pad), 240.0, 60.0)
+  tab.pointer_up()
   expect balloon_charge(tab) == "−3"
+}
+
+test "the balloon can be rubbed and carried to the rug in one drag" {
+  tab = open_party()
+  tab.point_at(css(pad), 10.0, 60.0)
+  tab.pointer_down()
+  for x in [130.0, 10.0, 130.0, 10.0] { tab.point_at(css(pad), x, 60.0) }
+  tab.point_at("Set the balloon on B3", 40.0, 40.0)
+  tab.pointer_up()
+  settle(tab)
+  expect score(tab) == ["2 goal 2", "1 par 1"]
 }
 
 test "a tap is one rub, an interrupted touch is none, and two fingers don't rub between them" {

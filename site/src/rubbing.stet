@@ -11,7 +11,8 @@ pub fn cloth_under(point: Point) -> Cloth? {
   if point.x < cloths.middle.x { :wool } else { :plastic }
 }
 
-pub data Stroke { pointer: Int, at: Point, distance: F64 = 0.0, has_rubbed: Bool = false }
+// A stroke keeps to the first cloth that it rubs, so straying over the other doesn't undo its work.
+pub data Stroke { pointer: Int, at: Point, distance: F64 = 0.0, cloth: Cloth? = none }
 
 // Returns the rubs that this move completes. The count starts over on leaving a cloth.
 pub fn Stroke.move_to(edit self, point: Point) -> List<Cloth> {
@@ -19,11 +20,12 @@ pub fn Stroke.move_to(edit self, point: Point) -> List<Cloth> {
   @distance = if is_same_cloth { @distance + (point - @at).length() } else { 0.0 }
   @at = point
   cloth = cloth_under(point) else return []
+  if (@cloth else cloth) != cloth { return [] }
 
   var rubs = List<Cloth>()
   while @distance >= distance_per_rub {
     @distance -= distance_per_rub
-    @has_rubbed = true
+    @cloth = cloth
     rubs.push(cloth)
   }
 

@@ -62,12 +62,17 @@ fn draw_plan(pen: Pen, things: [Thing], time: F64) {
   draw_arrows(pen, shared, slide(shared, play.room.floor.furniture), time)
 }
 
-fn square_of(event: PointerEvent) -> Square? {
-  square_under(Point { x: event.x, y: event.y } * (layout.width / event.width))
+// The event may be another element's, as it is when the balloon is dragged here from the cloths.
+pub fn square_of(event: PointerEvent) -> Square? {
+  bounds = document.element("canvas#room").get_bounding_client_rect()
+  offset = Point { x: event.client_x - bounds.x, y: event.client_y - bounds.y }
+  square_under(offset * (layout.width / bounds.width))
 }
 
+pub fn aim(event: PointerEvent) { @pointed = square_of(event) }
+
 pub view Board() {
-  <div class="board" on.pointermove={@pointed = square_of(event)} on.pointerleave={@pointed = none}>
+  <div class="board" on.pointermove={aim(event)} on.pointerleave={@pointed = none}>
     <canvas
       id="room"
       role="img"

@@ -9,6 +9,7 @@ import ../rubbing { Stroke, cloth_under }
 import ../rules/game { Cloth }
 import ../words { signed }
 import ./animation { animate }
+import ./board
 
 fn point_of(event: PointerEvent) -> Point {
   Point { x: event.x, y: event.y } * (cloths.width / event.width)
@@ -26,13 +27,15 @@ pub view RubPad() {
     if current.pointer != event.id { return }
     for cloth in current.move_to(point_of(event)) { play.rub(cloth) }
     @stroke = current
+    board.aim(event)
   }
 
   // A tap is too short for a rub, but it counts as one, so that it doesn't seem to be ignored.
   fn finish(event: PointerEvent) {
     current = @stroke else return
     if current.pointer != event.id { return }
-    if not current.has_rubbed and cloth_under(current.at) is some(cloth) { play.rub(cloth) }
+    if current.cloth is none and cloth_under(current.at) is some(cloth) { play.rub(cloth) }
+    if board.square_of(event) is some(square) { play.place(square) }
     @stroke = none
   }
 
