@@ -121,7 +121,6 @@ canvas { display: block; width: 100%; }
 .ledger > div { display: block; text-align: center; }
 .ledger dd { font-size: 1.1rem; font-weight: 700; }
 
-.total { color: var(--gold); }
 .stars { display: inline-flex; gap: 0.1em; color: #7d649c; }
 .stars svg { display: block; width: 1em; height: 1em; }
 .stars .earned svg { color: var(--gold); fill: var(--gold); }
@@ -140,6 +139,14 @@ canvas { display: block; width: 100%; }
 dialog { background: var(--panel); color: var(--cream); }
 dialog header { display: flex; align-items: center; justify-content: space-between; }
 dialog h2 { margin: 0; font-size: 1.4rem; font-weight: 700; }
+
+.help { width: min(800px, 100vw - 24px); max-width: none; }
+.help p { color: var(--cream); }
+.help h3 { margin: 0; color: var(--gold); font-size: 1rem; }
+.help .shortcuts { max-width: 280px; }
+.rules { display: grid; grid-template-columns: repeat(auto-fill, minmax(210px, 1fr)); gap: 10px; }
+.rules > div { padding: 12px; border-radius: 12px; background: var(--raised); }
+.rules p { margin: 4px 0 0; }
 
 .rooms { width: min(1040px, 100vw - 24px); max-width: none; }
 

@@ -1,14 +1,17 @@
 // A puzzle in which a rubbed balloon sends its charge across a room, to make a guest's hair stand
 // up.
 import icons { Icon }
+import ./keys
 import ./play
 import ./views/board { Board }
+import ./views/help { Help }
 import ./views/panels { Actions, Goal, Ledger }
 import ./views/results { RoomList, Victory }
 import ./views/rub_pad { RubPad }
 import ./words
 
 var is_choosing_room = false
+var is_reading_help = false
 
 live status = if play.playing is none {
   words.status(play.room, play.attempt, play.notice)
@@ -17,12 +20,14 @@ live status = if play.playing is none {
 }
 
 view Page() {
-  <div class="party dark">
+  <div class="party dark" on.keydown={keys.press(event)}>
     <header>
       <h1><span>"Static"</span>" at the Party"</h1>
       <button class="ghost" aria-label="Rooms" on.click={@is_choosing_room = true}>
         <Icon name={icons.layout_grid}/><span class="wide-only">"Rooms"</span>
-        <span class="total">"★ {play.total_stars}"</span>
+      </button>
+      <button class="ghost" aria-label="How to play" on.click={@is_reading_help = true}>
+        <Icon name={icons.circle_question_mark}/><span class="wide-only">"How to play"</span>
       </button>
     </header>
     <main>
@@ -41,6 +46,7 @@ view Page() {
         <Ledger/>
       </div>
     </main>
+    if @is_reading_help { <Help on.close={@is_reading_help = false}/> }
     if @is_choosing_room { <RoomList on.close={@is_choosing_room = false}/> }
   </div>
 }

@@ -71,6 +71,13 @@ pub fn square_of(event: PointerEvent) -> Square? {
 
 pub fn aim(event: PointerEvent) { @pointed = square_of(event) }
 
+// Moves the focus forward or back through the squares of the rugs.
+pub fn move_focus(steps: Int) {
+  squares = play.room.floor.rug_squares()
+  next = squares.find_where(square => square == @pointed).map(index => index + steps) else 0
+  Window.focus_match(".spot", next.floor_mod(squares.size))
+}
+
 pub view Board() {
   <div class="board" on.pointermove={aim(event)} on.pointerleave={@pointed = none}>
     <canvas
