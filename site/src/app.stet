@@ -3,6 +3,7 @@
 import icons { Icon }
 import ./keys
 import ./play
+import ./sound
 import ./views/board { Board }
 import ./views/help { Help }
 import ./views/panels { Actions, Goal, Ledger }
@@ -28,6 +29,13 @@ view Page() {
       </button>
       <button class="ghost" aria-label="How to play" on.click={@is_reading_help = true}>
         <Icon name={icons.circle_question_mark}/><span class="wide-only">"How to play"</span>
+      </button>
+      <button
+        class="ghost icon"
+        aria-label={if sound.is_on { "Mute" } else { "Unmute" }}
+        on.click={sound.toggle()}
+      >
+        <Icon name={if sound.is_on { icons.volume_2 } else { icons.volume_x }}/>
       </button>
     </header>
     <main>

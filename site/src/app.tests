@@ -128,3 +128,17 @@ test "it fits a small phone, and can be played there by touch" {
   settle(tab)
   expect tab.is_visible("Hair-raising!") and not tab.overflows_horizontally(css("html"))
 }
+
+test "muting is remembered" {
+  tab = open_party()
+  tab.click("Mute")
+  tab.reload()
+  expect tab.is_visible("Unmute")
+}
+
+test "random use doesn't break the page" {
+  set_time_limit(180s)
+  tab = open_party()
+  tab.set_frame_rate(2)
+  tab.run_random_steps(40)
+}

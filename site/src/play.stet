@@ -8,6 +8,7 @@ import ./rules/hints { hint_for }
 import ./rules/progress { Progress }
 import ./rules/rooms { Room }
 import ./rules/things { total_charge }
+import ./sound
 import ./words { Notice }
 
 pub var room_index = 0
@@ -71,7 +72,10 @@ fn catch_up() {
 
 pub fn rub(cloth: Cloth) {
   has_rubbed = @attempt.rub(cloth)
-  if has_rubbed { @playing = none }
+  if has_rubbed {
+    @playing = none
+    sound.squeak(@attempt.balloon_charge)
+  }
 
   // A hint stays up while the player rubs the balloon to the charge that it names.
   if @notice is some(:hint(_)) { return }
@@ -88,6 +92,7 @@ pub fn place(square: Square) {
 
   @history.record(before)
   @notice = none
+  sound.plop()
   @playing = Replay(positions)
   if @attempt.is_won() { record_win(@room.name, @attempt.placements.size) }
 }
@@ -109,5 +114,8 @@ task run_replay {
 
 fn advance(seconds: F64) {
   var current = @playing else return
+  was_before_middle = current.progress < 0.5
   @playing = if current.advance(seconds) { current } else { none }
+  if current.is_spark() and was_before_middle and current.progress >= 0.5 { sound.crackle() }
+  if @is_celebrating { sound.fanfare() }
 }
