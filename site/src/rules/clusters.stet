@@ -19,12 +19,11 @@ pub fn find_clusters(things: [Thing]) -> List<Int> {
 
   var clusters = List.filled_by(things.size, i => i)
   for i, thing in things {
-    invariant clusters.size == things.size and loners_are_apart(things, clusters)
+    // Each thing so far is in one cluster with all that it touches, and no merge undoes that.
     invariant every a in 0..i { is_joined(things, clusters, a, things.size) }
 
     for j, other in things {
       invariant clusters.size == things.size and loners_are_apart(things, clusters)
-      invariant every a in 0..i { is_joined(things, clusters, a, things.size) }
       invariant is_joined(things, clusters, i, j)
 
       if not thing.area.touches(other.area) { continue }

@@ -90,6 +90,8 @@ pub proof fn order_does_not_matter(thing: Thing, a: [Thing], b: [Thing], furnitu
   claim moved(thing, a, furniture) == moved(thing, b, furniture)
 
   same_force(thing, a, b)
+
+  // Each rival for a square is pushed the same way in both lists too.
   prove every other in a { b.has(other) and net_force(other, a) == net_force(other, b) } by {
     same_force(other, a, b)
   }
@@ -103,6 +105,7 @@ proof fn same_force(thing: Thing, a: [Thing], b: [Thing]) {
   require is_permutation(a, b)
   claim net_force(thing, a) == net_force(thing, b)
 
+  // A net force is a sum, which doesn't depend on the order of its terms.
   permutation_sum(a, b, source => force_on(thing, source).x)
   permutation_sum(a, b, source => force_on(thing, source).y)
 }

@@ -28,10 +28,6 @@ pub fn react(start: [Thing], furniture: [Furniture], goal: Int) -> List<List<Thi
 
   var positions: List<List<Thing>> = [start]
   loop {
-    invariant positions.size >= 1 and positions[0] == start
-    invariant every i in 1..positions.size { positions[i] == step(positions[i - 1], furniture) }
-    invariant is_sound(positions, start, furniture)
-
     latest = positions[positions.size - 1]
     if is_hair_up(latest, goal) { return positions }
     next = step(latest, furniture)

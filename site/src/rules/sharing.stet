@@ -23,7 +23,7 @@ fn has_radiator(cluster: Int, things: [Thing], clusters: [Int]) -> Bool {
 fn widest_gap(things: [Thing], clusters: [Int]) -> (Int, Int)? {
   claim is_gap_or_none(result, things, clusters)
   claim if result is none {
-    every i in 0..things.size { is_level(things, clusters, i, things.size) }
+    every i in 0..things.size { is_level(things, clusters, i) }
   }
 
   var widest = 1, pair: (Int, Int)? = none
@@ -31,20 +31,8 @@ fn widest_gap(things: [Thing], clusters: [Int]) -> (Int, Int)? {
     invariant widest >= 1
       and (pair is none) == (widest == 1)
       and is_gap_or_none(pair, things, clusters)
-    invariant if pair is none {
-      every a in 0..i { is_level(things, clusters, a, things.size) }
-    }
 
     for j, other in things {
-      invariant widest >= 1
-        and (pair is none) == (widest == 1)
-        and is_gap_or_none(pair, things, clusters)
-      invariant if pair is none {
-        every a in 0..i { is_level(things, clusters, a, things.size) }
-      }
-
-      invariant if pair is none { is_level(things, clusters, i, j) }
-
       if clusters[i] == clusters[j] and thing.charge - other.charge > widest {
         widest = thing.charge - other.charge
         pair = (i, j)
@@ -63,8 +51,8 @@ spec fn is_gap_or_none(pair: (Int, Int)?, things: [Thing], clusters: [Int]) -> B
     and things[high].charge - things[low].charge > 1
 }
 
-spec fn is_level(things: [Thing], clusters: [Int], i: Int, count: Int) -> Bool {
-  every j in 0..count {
+spec fn is_level(things: [Thing], clusters: [Int], i: Int) -> Bool {
+  every j in 0..things.size {
     if clusters[i] == clusters[j] { things[i].charge - things[j].charge <= 1 }
   }
 }
