@@ -58,6 +58,7 @@ pub fn Game.can_place_at(self, square: Square) -> Bool {
 pub fn Game.rub(edit self, cloth: Cloth) -> Bool {
   claim result == (not old @is_won() and (old @balloon_charge + cloth.gives).abs() <= max_charge)
   claim if result { @rubbed == old @rubbed + cloth.gives } else { identical(self, old self) }
+  claim if result { (@charge_in_room() - old @charge_in_room()).abs() == 1 }
   claim @things == old @things and @drained == old @drained and @placements == old @placements
 
   if @is_won() { return false }
@@ -76,6 +77,11 @@ pub fn Game.place(edit self, square: Square) -> List<List<Thing>> {
       and react(old @with_balloon_at(square), @floor.furniture, @goal).size > 1)
   claim if succeeds {
     @placements == old @placements + [Placement { square, charge: old @balloon_charge }]
+  }
+
+  // The balloon never lands on anything, and nothing collides afterward.
+  claim if succeeds and is_tidy(@floor.things, @floor.furniture) {
+    every things in result { is_tidy(things, @floor.furniture) }
   }
 
   // The total changes only if something touched a radiator on the way.
