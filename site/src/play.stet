@@ -60,8 +60,8 @@ pub fn start_over() {
 }
 
 pub fn ask_for_hint() {
-  advice = hint_for(@attempt.placements, @room.solution) else return
-  if not @attempt.is_won() { @notice = :hint(advice) }
+  advice = hint_for(@attempt, @room.solution) else return
+  @notice = :hint(advice)
 }
 
 // Brings the picture up to date with the game.

@@ -1,31 +1,11 @@
+import ./hints { after, every_placement }
 import ./motion { is_tidy }
 import ./reaction { step }
 import ./things { Thing, max_charge }
 
-fn after(game: Game, move: Placement) -> Game? {
-  var next = game
-  while next.balloon_charge != move.charge {
-    if not next.rub(if next.balloon_charge < move.charge { :plastic } else { :wool }) {
-      return none
-    }
-  }
-
-  _ = next.place(move.square) catch _ { return none }
-  next
-}
-
-fn every_placement(room: Room) -> List<Placement> {
-  var moves = List<Placement>()
-  for square in room.floor.rug_squares() {
-    for charge in -max_charge..=max_charge { moves.push(Placement { square, charge }) }
-  }
-
-  moves
-}
-
 // Tries every charge on every square of the rug, for up to `limit` placements.
 fn can_be_won_in(limit: Int, room: Room) -> Bool {
-  moves = every_placement(room)
+  moves = every_placement(room.start())
   var games: List<Game> = [room.start()], seen = Set<List<Thing>>()
   for _ in 0..limit {
     var next_games = List<Game>()

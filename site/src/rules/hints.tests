@@ -1,0 +1,30 @@
+import ./rooms { Room, placement }
+
+fn hint_after(room: Room, move: Placement) -> Hint? {
+  hint_for(after(room.start(), move) else panic("that was refused"), room.solution)
+}
+
+test "a player who has started as well as the solution does isn't sent back" {
+  expect hint_after(rooms.all[13], placement("A5", 12)) == :place(placement("A3", 10))
+  expect hint_after(rooms.all[5], placement("A2", -6)) == :place(placement("E1", -12))
+}
+
+test "after any first placement in any room, the hints lead to a win" {
+  for room in rooms.all {
+    for first in every_placement(room.start()) {
+      var game = after(room.start(), first) else continue
+      for _ in 0..=room.par() {
+        match hint_for(game, room.solution) {
+          some(:place(move)) => game = after(game, move) else panic("a hint was refused")
+          some(:undo(count)) => {
+            expect count == game.placements.size
+            game = room.start()
+          }
+          none => break
+        }
+      }
+
+      expect game.is_won()
+    }
+  }
+}
