@@ -12,4 +12,4 @@ pub fn animate(canvas: HTMLCanvasElement, width: F64, height: F64, draw: fn(Pen,
   }
 }
 
-pub fn wants_less_motion() -> Bool { Window.matches_media("(prefers-reduced-motion: reduce)") }
+fn wants_less_motion() -> Bool { Window.matches_media("(prefers-reduced-motion: reduce)") }

@@ -2,7 +2,7 @@
 import browser
 import ../art/brush { Pen }
 import ../art/effects { draw_confetti, draw_sparks }
-import ../art/guides { draw_arrows, draw_hint, draw_reach }
+import ../art/guides { draw_arrows, draw_hint }
 import ../art/layout { Point, corner_of, square_size, square_under }
 import ../art/scene { draw_setting }
 import ../art/sprites { Sprite, draw_sprites, sprites_at_rest, sprites_between }
@@ -80,13 +80,15 @@ pub fn move_focus(steps: Int) {
 
 pub view Board() {
   <div class="board" on.pointermove={aim(event)} on.pointerleave={@pointed = none}>
-    <canvas
-      id="room"
-      role="img"
-      aria-label={words.describe_room(play.shown, play.room.floor.furniture)}
-      on.mount={await animate(element, layout.width, layout.height, draw)}
-      on.click={if square_of(event) is some(square) { play.place(square) }}
-    ></canvas>
+    // A click that misses the buttons is off the rug, and the player is told so.
+    <div role="presentation" on.click={if square_of(event) is some(square) { play.place(square) }}>
+      <canvas
+        id="room"
+        role="img"
+        aria-label={words.describe_room(play.shown, play.room.floor.furniture)}
+        on.mount={await animate(element, layout.width, layout.height, draw)}
+      ></canvas>
+    </div>
     for square in play.room.floor.rug_squares() key square.name() { <Spot square={square}/> }
   </div>
 }
