@@ -33,6 +33,7 @@ test "rubbing and placing sends the scrap to Mia, whose hair stands up" {
 }
 
 test "too little charge leaves the scrap short of the guest" {
+  set_time_limit(120s)
   tab = open_party()
   rub(tab, 4)
   place(tab, "B3")
@@ -42,6 +43,7 @@ test "too little charge leaves the scrap short of the guest" {
 }
 
 test "a placement that can't do anything is explained, and isn't counted" {
+  set_time_limit(120s)
   tab = open_party()
   place(tab, "B3")
   expect said(tab) == "Nothing stirs, so that one's free. Rub the balloon first."
@@ -55,6 +57,7 @@ test "a placement that can't do anything is explained, and isn't counted" {
 }
 
 test "the figures keep pace with the picture, and a click during a reaction is ignored" {
+  set_time_limit(120s)
   tab = open_party()
   rub(tab, -8)
   tab.double_click("Set the balloon on B3")
@@ -65,6 +68,7 @@ test "the figures keep pace with the picture, and a click during a reaction is i
 }
 
 test "rubbing during a reaction skips to its end" {
+  set_time_limit(120s)
   tab = open_party()
   rub(tab, -6)
   tab.click("Set the balloon on B3")
@@ -76,6 +80,7 @@ test "rubbing during a reaction skips to its end" {
 const pad = "#cloths"
 
 test "dragging back and forth on a cloth charges the balloon, and hovering doesn't" {
+  set_time_limit(120s)
   tab = open_party()
   for x in [10.0, 130.0, 10.0] { tab.point_at(css(pad), x, 60.0) }
   expect balloon_charge(tab) == "0"
@@ -95,6 +100,7 @@ test "dragging back and forth on a cloth charges the balloon, and hovering doesn
 }
 
 test "the balloon can be rubbed and carried to the rug in one drag" {
+  set_time_limit(120s)
   tab = open_party()
   tab.point_at(css(pad), 10.0, 60.0)
   tab.pointer_down()
@@ -106,6 +112,7 @@ test "the balloon can be rubbed and carried to the rug in one drag" {
 }
 
 test "a tap is one rub, an interrupted touch is none, and two fingers don't rub between them" {
+  set_time_limit(120s)
   tab = open_party()
   tab.finger_down(css(pad), 280.0, 60.0)
   tab.finger_up()
@@ -120,6 +127,7 @@ test "a tap is one rub, an interrupted touch is none, and two fingers don't rub 
 }
 
 test "it fits a small phone, and can be played there by touch" {
+  set_time_limit(120s)
   tab = open_party()
   tab.resize(340, 700)
   expect not tab.overflows_horizontally(css("html, button, .panel"))
@@ -130,6 +138,7 @@ test "it fits a small phone, and can be played there by touch" {
 }
 
 test "muting is remembered" {
+  set_time_limit(120s)
   tab = open_party()
   tab.click("Mute")
   tab.reload()

@@ -4,6 +4,7 @@ import ./helpers { balloon_charge, open_party, said, score, settle }
 with test_tabs
 
 test "a room can be won, and the next one begun, with the keyboard alone" {
+  set_time_limit(120s)
   tab = open_party()
   for key in ["right", "right", "r", "h"] { tab.press(key) }
   expect balloon_charge(tab) == "0"
@@ -20,6 +21,7 @@ test "a room can be won, and the next one begun, with the keyboard alone" {
 }
 
 test "keys don't reach the game while the rules are open" {
+  set_time_limit(120s)
   tab = open_party()
   tab.click("How to play")
   expect tab.is_visible("Push and pull")

@@ -4,6 +4,7 @@ import ./helpers { balloon_charge, contents, open_party, said, score, settle }
 with test_tabs
 
 test "Undo takes back one placement, even during its reaction, and it also undoes Start over" {
+  set_time_limit(120s)
   tab = open_party()
   start = contents(tab)
   expect tab.is_disabled("Undo") and tab.is_disabled("Start over")

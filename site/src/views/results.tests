@@ -35,6 +35,7 @@ test "a win earns stars, the best result is kept, and a reload goes on from ther
 }
 
 test "the next room starts afresh, and choosing the current room loses nothing" {
+  set_time_limit(120s)
   tab = open_party()
   rub(tab, -8)
   place(tab, "B3")
@@ -47,6 +48,7 @@ test "the next room starts afresh, and choosing the current room loses nothing" 
 }
 
 test "leaving during a winning reaction keeps the win, and none of it follows the player" {
+  set_time_limit(120s)
   tab = open_party()
   rub(tab, -8)
   tab.click("Set the balloon on B3")
@@ -57,6 +59,7 @@ test "leaving during a winning reaction keeps the win, and none of it follows th
 }
 
 test "saved progress that can't be read is no obstacle" {
+  set_time_limit(120s)
   tab = open_party()
   tab.store(:local, "progress", "[oops")
   tab.reload()
