@@ -1,5 +1,7 @@
 import test_tabs { BrowserTab, css, wait }
-import ./helpers { balloon_charge, color_on, contents, open_party, place, rub, said, score, settle }
+import ./helpers {
+  balloon_charge, color_on, contents, enter, open_party, place, rub, said, score, settle,
+}
 
 with test_tabs
 
@@ -11,13 +13,17 @@ fn is_hair_drawn_up(tab: BrowserTab) -> Bool {
   [-4.0, -2.0, 0.0, 2.0].any(dx => color_on(tab, "H3", dx: dx, dy: -46.0) != color_on(tab, "H2"))
 }
 
+fn is_portrait_hair_up(tab: BrowserTab) -> Bool {
+  [64.0, 67.0, 70.0, 73.0].any(x => tab.color_at(css("#portrait"), x, 40.0).a > 0)
+}
+
 test "rubbing and placing sends the scrap to Mia, whose hair stands up" {
   set_time_limit(120s)
   tab = open_party()
   expect contents(tab) == "paper scrap on E3; guest on H3; table on E5 to F6; present on H6"
   expect score(tab) == ["0 goal 2", "0 par 1"]
   expect color_on(tab, "E3", dy: -5.0) == "#ffffff"
-  expect not is_hair_drawn_up(tab)
+  expect not is_hair_drawn_up(tab) and not is_portrait_hair_up(tab)
 
   rub(tab, -8)
   expect said(tab).starts_with("A charge of −8 reaches 8 squares.")
@@ -28,7 +34,7 @@ test "rubbing and placing sends the scrap to Mia, whose hair stands up" {
     .starts_with("paper scrap on G3 with −2; guest on H3 with −2; your balloon on B3 with −4;")
   wait(5s)
   expect color_on(tab, "G3", dy: -5.0) == "#ffffff" and color_on(tab, "E3", dy: -5.0) != "#ffffff"
-  expect is_hair_drawn_up(tab)
+  expect is_hair_drawn_up(tab) and is_portrait_hair_up(tab)
   expect color_on(tab, "H3", dx: 12.0, dy: 17.0) == negative_blue
 }
 
@@ -65,6 +71,18 @@ test "the figures keep pace with the picture, and a click during a reaction is i
   expect said(tab) == "Crackle…" and score(tab) == ["0 goal 2", "1 par 1"]
   settle(tab)
   expect score(tab) == ["2 goal 2", "1 par 1"]
+}
+
+test "a good second placement has to wait until the first has played out" {
+  set_time_limit(120s)
+  tab = open_party()
+  enter(tab, 7)
+  rub(tab, -8)
+  tab.click("Set the balloon on B4")
+  place(tab, "B6")
+  expect score(tab)[1] == "1 par 2"
+  place(tab, "B6")
+  expect score(tab)[1] == "2 par 2"
 }
 
 test "rubbing during a reaction skips to its end" {
