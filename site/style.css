@@ -143,9 +143,32 @@ dialog h2 { margin: 0; font-size: 1.4rem; font-weight: 700; }
 .help { width: min(800px, 100vw - 24px); max-width: none; }
 .help p { color: var(--cream); }
 .help h3 { margin: 0; color: var(--gold); font-size: 1rem; }
-.help .shortcuts { display: grid; grid-template-columns: repeat(auto-fill, minmax(190px, 1fr)); gap: 0 32px; }
-.help .shortcuts > div { border: 0; }
-.help .shortcut kbd { min-width: 28px; padding: 3px 6px; border-radius: 6px; background: var(--raised); color: var(--cream); font-size: 1rem; text-align: center; }
+
+.help .shortcuts {
+  display: grid;
+  grid-template-columns: repeat(auto-fill, minmax(160px, 1fr));
+  margin-top: 8px;
+}
+
+.help .shortcuts > div {
+  flex-direction: row-reverse;
+  align-items: center;
+  justify-content: flex-end;
+  gap: 10px;
+  padding: 4px 0;
+  border: 0;
+}
+
+.help .shortcut kbd {
+  min-width: 30px;
+  padding: 3px 6px;
+  border-radius: 6px;
+  background: var(--raised);
+  color: var(--cream);
+  font-size: 1rem;
+  text-align: center;
+}
+
 .rules { display: grid; grid-template-columns: repeat(auto-fill, minmax(210px, 1fr)); gap: 10px; }
 .rules > div { padding: 12px; border-radius: 12px; background: var(--raised); }
 .rules p { margin: 4px 0 0; }
