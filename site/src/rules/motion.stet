@@ -27,14 +27,15 @@ fn wish_under(force: Force, thing: Thing, furniture: [Furniture]) -> Wish? {
   if has_room_for(thing.kind, wish.to, furniture) { wish } else { none }
 }
 
+// A square has to be empty when the step starts. A thing that's blocked has no wish, so it keeps
+// nothing else out of a square.
 fn wish_of(thing: Thing, start: [Thing], furniture: [Furniture]) -> Wish? {
-  wish_under(net_force(thing, start), thing, furniture)
+  wish = try wish_under(net_force(thing, start), thing, furniture)
+  if start.any(other => other != thing and other.area.overlaps(wish.to)) { none } else { wish }
 }
 
-// A square has to be empty when the step starts. If several things want it, the one that's pushed
-// hardest gets it, and in a tie none does.
+// If several things want a square, the one that's pushed hardest gets it, and in a tie none does.
 fn stands_in_way(other: Thing, wish: Wish, start: [Thing], furniture: [Furniture]) -> Bool {
-  if other.area.overlaps(wish.to) { return true }
   if not other.area.touches(wish.to) { return false }  // It's too far off to get there.
   rival = wish_of(other, start, furniture) else return false
   rival.to.overlaps(wish.to) and rival.strength >= wish.strength
@@ -89,23 +90,30 @@ pub proof fn order_does_not_matter(thing: Thing, a: [Thing], b: [Thing], furnitu
   require is_permutation(a, b)
   claim moved(thing, a, furniture) == moved(thing, b, furniture)
 
-  same_force(thing, a, b)
+  same_wish(thing, a, b, furniture)
 
-  // Each rival for a square is pushed the same way in both lists too.
-  prove every other in a { b.has(other) and net_force(other, a) == net_force(other, b) } by {
-    same_force(other, a, b)
+  // Each rival for a square has the same wish in both lists too.
+  prove every other in a {
+    b.has(other) and wish_of(other, a, furniture) == wish_of(other, b, furniture)
+  } by {
+    same_wish(other, a, b, furniture)
   }
 
-  prove every other in b { a.has(other) and net_force(other, a) == net_force(other, b) } by {
-    same_force(other, a, b)
+  prove every other in b {
+    a.has(other) and wish_of(other, a, furniture) == wish_of(other, b, furniture)
+  } by {
+    same_wish(other, a, b, furniture)
   }
 }
 
-proof fn same_force(thing: Thing, a: [Thing], b: [Thing]) {
+proof fn same_wish(thing: Thing, a: [Thing], b: [Thing], furniture: [Furniture]) {
   require is_permutation(a, b)
-  claim net_force(thing, a) == net_force(thing, b)
+  claim wish_of(thing, a, furniture) == wish_of(thing, b, furniture)
 
   // A net force is a sum, which doesn't depend on the order of its terms.
   permutation_sum(a, b, source => force_on(thing, source).x)
   permutation_sum(a, b, source => force_on(thing, source).y)
+  prove net_force(thing, a) == net_force(thing, b)
+  prove every other in a { b.has(other) }
+  prove every other in b { a.has(other) }
 }

@@ -1,3 +1,4 @@
+import ./grid { Area }
 import ./hints { after, every_placement }
 import ./motion { is_tidy }
 import ./reaction { step }
@@ -62,4 +63,15 @@ test "no room can be won under par" {
 
   // The search does find a win where there is one.
   expect can_be_won_in(2, all[4])
+}
+
+test "in the last room, a balloon that clings to the ribbon's side doesn't hold it back" {
+  var game = all[15].start()
+  for move in [placement("I3", -11), placement("I3", 8)] {
+    game = after(game, move) else panic("a placement was refused")
+  }
+
+  // The player's balloon has kept 4, which pushes the ribbon until it's five squares away.
+  expect game.balloon_charge == 4 and game.things[5].area == Area { x: 3, y: 3 }
+  expect game.things[2].area == Area { x: 1, y: 2, width: 3 }
 }
