@@ -22,6 +22,11 @@ pub fn force_on(thing: Thing, source: Thing) -> Force {
   claim (right != 0 or result.x == 0) and (down != 0 or result.y == 0)
   claim if not is_felt { result == Force {} }
 
+  // It has the source's whole charge on the next square, and one less on each after that.
+  claim if is_felt {
+    result.x.abs() + result.y.abs() == source.charge.abs() - (right.abs() + down.abs() - 1)
+  }
+
   dx = thing.area.right_of(source.area)
   dy = thing.area.below(source.area)
   if dx != 0 and dy != 0 { return Force {} }
@@ -32,6 +37,10 @@ pub fn force_on(thing: Thing, source: Thing) -> Force {
 
 // `things` may include `thing`, which exerts no force on itself.
 pub fn net_force(thing: Thing, things: [Thing]) -> Force {
+  // Forces add up, and nothing screens one.
+  claim result.x == things.sum(source => force_on(thing, source).x)
+  claim result.y == things.sum(source => force_on(thing, source).y)
+
   Force {
     x: things.sum(source => force_on(thing, source).x),
     y: things.sum(source => force_on(thing, source).y),

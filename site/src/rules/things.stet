@@ -17,6 +17,9 @@ pub table Kind | label: Str      | is_loose: Bool | floats: Bool {
   radiator     | "radiator"      | false          | false
 }
 
+claim every kind: Kind { kind.is_loose == (kind is :scrap | :ribbon | :balloon) }
+claim every kind: Kind { kind.floats == (kind is :balloon | :own_balloon) }
+
 pub data Thing { kind: Kind, area: Area, charge: Charge = 0 } where kind != :radiator or charge == 0
 
 pub fn total_charge(things: [Thing]) -> Int { things.sum(thing => thing.charge) }
