@@ -1,5 +1,5 @@
 // Things that touch share their charge, and the radiator takes all of it away.
-import ./clusters { find_clusters, is_alone }
+import ./clusters { are_joined, find_clusters, is_alone }
 import ./things { Thing, total_charge }
 
 pub spec fn touches_radiator(thing: Thing, things: [Thing]) -> Bool {
@@ -8,6 +8,26 @@ pub spec fn touches_radiator(thing: Thing, things: [Thing]) -> Bool {
 
 pub spec fn is_radiator_touched(things: [Thing]) -> Bool {
   any thing in things { touches_radiator(thing, things) }
+}
+
+// Whether a chain of touches leads from this thing to a radiator.
+spec fn is_grounded(things: [Thing], i: Int) -> Bool {
+  require 0 <= i < things.size
+
+  any j in 0..things.size { things[j].kind == :radiator and are_joined(things, i, j) }
+}
+
+// The charge that the radiators are about to take.
+pub spec fn grounded_charge(things: [Thing]) -> Int {
+  range_list(0, things.size).sum(i => if is_grounded(things, i) { things[i].charge } else { 0 })
+}
+
+// How much the cluster that has thing `i` gained between these two positions.
+spec fn cluster_gain(before: [Thing], after: [Thing], i: Int) -> Int {
+  require 0 <= i < before.size and after.size == before.size
+
+  range_list(0, before.size)
+    .sum(j => if are_joined(before, i, j) { after[j].charge - before[j].charge } else { 0 })
 }
 
 spec fn differ_only_in_charge(a: [Thing], b: [Thing]) -> Bool {
@@ -63,10 +83,26 @@ pub fn share(things: [Thing]) -> List<Thing> {
   // Sharing neither makes nor loses charge, unless something is touching a radiator.
   claim is_radiator_touched(things) or total_charge(result) == total_charge(things)
 
+  // A radiator takes all the charge that's joined to it, and every other cluster keeps its own.
+  claim total_charge(result) == total_charge(things) - grounded_charge(things)
+  claim every i in 0..things.size {
+    if is_grounded(things, i) {
+      result[i].charge == 0
+    } else {
+      cluster_gain(things, result, i) == 0
+    }
+  }
+
   // Things that touch end as level as whole units allow.
   claim every a in result {
     every b in result {
       if a.area.touches(b.area) { a.charge - b.charge <= 1 }
+    }
+  }
+
+  claim every i in 0..things.size {
+    every j in 0..things.size {
+      if are_joined(things, i, j) { result[i].charge - result[j].charge <= 1 }
     }
   }
 
@@ -90,6 +126,11 @@ pub fn share(things: [Thing]) -> List<Thing> {
 
   spec drained = shared
   prove is_radiator_touched(things) or drained == things
+  prove every i in 0..things.size {
+    has_radiator(clusters[i], things, clusters) == is_grounded(things, i)
+  }
+
+  proof draining_takes_grounded_charge(things, drained, things.size)
 
   while widest_gap(shared, clusters) is some((high, low)) {
     invariant differ_only_in_charge(shared, things)
@@ -102,9 +143,52 @@ pub fn share(things: [Thing]) -> List<Thing> {
       if is_alone(thing, things) { shared[i] == thing }
     }
 
+    invariant every i in 0..things.size {
+      is_grounded(things, i) or cluster_gain(things, shared, i) == 0
+    }
+
+    spec before = shared
     shared[high].charge -= 1
+    spec between = shared
     shared[low].charge += 1
+    prove every i in 0..things.size {
+      cluster_gain(things, shared, i) == cluster_gain(things, before, i)
+    } by {
+      gain_at_one(things, before, between, i, high)
+      gain_at_one(things, between, shared, i, low)
+    }
   }
 
   shared
+}
+
+proof fn draining_takes_grounded_charge(things: [Thing], drained: [Thing], count: Int) {
+  require drained.size == things.size and 0 <= count <= things.size
+  require every i in 0..things.size {
+    drained[i].charge == if is_grounded(things, i) { 0 } else { things[i].charge }
+  }
+
+  claim total_charge(drained[..count])
+    == total_charge(things[..count])
+      - range_list(0, count).sum(i => if is_grounded(things, i) { things[i].charge } else { 0 })
+
+  if count > 0 { draining_takes_grounded_charge(things, drained, count - 1) }
+}
+
+proof fn gain_at_one(things: [Thing], a: [Thing], b: [Thing], i: Int, at: Int) {
+  require a.size == things.size
+    and b.size == things.size
+    and 0 <= i < things.size
+    and 0 <= at < things.size
+  require every j in 0..things.size { j == at or a[j].charge == b[j].charge }
+  claim cluster_gain(things, b, i)
+    == cluster_gain(things, a, i)
+      + if are_joined(things, i, at) { b[at].charge - a[at].charge } else { 0 }
+
+  sum_differs_at(
+    range_list(0, things.size),
+    at,
+    j => if are_joined(things, i, j) { a[j].charge - things[j].charge } else { 0 },
+    j => if are_joined(things, i, j) { b[j].charge - things[j].charge } else { 0 },
+  )
 }
