@@ -30,6 +30,37 @@ spec fn cluster_gain(before: [Thing], after: [Thing], i: Int) -> Int {
     .sum(j => if are_joined(before, i, j) { after[j].charge - before[j].charge } else { 0 })
 }
 
+// If two things are joined only to each other, the one that had more doesn't end with less.
+spec fn pairs_keep_their_order(before: [Thing], after: [Thing]) -> Bool {
+  require after.size == before.size
+
+  every i in 0..before.size {
+    every j in 0..before.size {
+      if is_pair(before, i, j) and before[i].charge > before[j].charge {
+        after[i].charge >= after[j].charge
+      }
+    }
+  }
+}
+
+spec fn is_pair(things: [Thing], i: Int, j: Int) -> Bool {
+  require 0 <= i < things.size
+
+  every k in 0..things.size { are_joined(things, i, k) == (k == i or k == j) }
+}
+
+// There's nothing for a radiator to take, and no difference that whole units could split.
+spec fn is_settled(things: [Thing]) -> Bool {
+  (every i in 0..things.size {
+    if is_grounded(things, i) { things[i].charge == 0 }
+  })
+    and every i in 0..things.size {
+      every j in 0..things.size {
+        if are_joined(things, i, j) { things[i].charge - things[j].charge <= 1 }
+      }
+    }
+}
+
 spec fn differ_only_in_charge(a: [Thing], b: [Thing]) -> Bool {
   a.size == b.size and every i in 0..a.size { a[i].kind == b[i].kind and a[i].area == b[i].area }
 }
@@ -115,6 +146,11 @@ pub fn share(things: [Thing]) -> List<Thing> {
     if is_alone(thing, things) { result[i] == thing }
   }
 
+  // The odd unit stays where it was, and nothing passes unless it has to.
+  claim pairs_keep_their_order(things, result)
+  claim if is_settled(things) { result == things }
+  claim terminates
+
   clusters = find_clusters(things)
   var shared = List.filled_by(things.size, i => {
     if has_radiator(clusters[i], things, clusters) {
@@ -146,6 +182,10 @@ pub fn share(things: [Thing]) -> List<Thing> {
     invariant every i in 0..things.size {
       is_grounded(things, i) or cluster_gain(things, shared, i) == 0
     }
+
+    invariant pairs_keep_their_order(things, shared)
+    invariant if is_settled(things) { shared == things }
+    decreases shared.sum(thing => thing.charge * thing.charge)
 
     spec before = shared
     shared[high].charge -= 1

@@ -16,6 +16,14 @@ test "two things split their charge, and the odd unit stays where it was" {
   }
 }
 
+test "among three, a tie for the odd unit goes to the one that's listed first" {
+  sign = each(1, -1)
+  middle = put(:own_balloon, 1, 0, charge: 8 * sign)
+  (left, right) = (put(:scrap, 0, 0), put(:guest, 2, 0))
+  expect charges(share([left, right, middle])) == [3 * sign, 2 * sign, 3 * sign]
+  expect charges(share([right, left, middle])) == [3 * sign, 2 * sign, 3 * sign]
+}
+
 test "charge runs the whole length of a chain, but not across a corner" {
   ribbon = Thing { kind: :ribbon, area: Area { x: 1, y: 0, height: 3 } }
   things = [put(:own_balloon, 0, 0, charge: 12), put(:guest, 2, 2), put(:cat, 3, 3), ribbon]
