@@ -1,7 +1,8 @@
 // One step of movement, in which each loose thing slides by at most one square.
 import ./forces { Force, force_on, net_force }
 import ./furniture { Furniture, has_room_for }
-import ./grid { Area }
+import ./grid { Area, Square }
+import ./right_of_way { ahead_of, has_right_of_way, is_free_to_move, push_on }
 import ./things { Thing, total_charge }
 
 // Nothing is in the furniture, or on top of anything else.
@@ -30,6 +31,11 @@ fn wish_under(force: Force, thing: Thing, furniture: [Furniture]) -> Wish? {
 // A square has to be empty when the step starts. A thing that's blocked has no wish, so it keeps
 // nothing else out of a square.
 fn wish_of(thing: Thing, start: [Thing], furniture: [Furniture]) -> Wish? {
+  claim (result is not none) == is_free_to_move(thing, start, furniture)
+  claim if result is some(wish) {
+    ahead_of(thing, start) == wish.to and wish.strength == push_on(thing, start)
+  }
+
   wish = try wish_under(net_force(thing, start), thing, furniture)
   if start.any(other => other != thing and other.area.overlaps(wish.to)) { none } else { wish }
 }
@@ -54,6 +60,11 @@ pub fn moved(thing: Thing, start: [Thing], furniture: [Furniture]) -> Thing {
   claim if result != thing {
     thing.kind.is_loose and dx.abs() + dy.abs() == 1 and dx * force.x + dy * force.y > 0
   }
+
+  // It moves just when it's free to and is pushed harder than each rival, and it follows the
+  // stronger of its row and column.
+  claim (result != thing) == has_right_of_way(thing, start, furniture)
+  claim if result != thing { ahead_of(thing, start) == result.area }
 
   wish = wish_of(thing, start, furniture) else return thing
   is_stopped = start.any(other => other != thing and stands_in_way(other, wish, start, furniture))
@@ -83,6 +94,36 @@ spec fn end_apart(a: Thing, b: Thing, start: [Thing], furniture: [Furniture]) ->
 proof fn never_collide(a: Thing, b: Thing, start: [Thing], furniture: [Furniture]) {
   require start.has(a) and start.has(b)
   claim a.area.overlaps(b.area) or end_apart(a, b, start, furniture)
+}
+
+// Nothing sticks for no reason that a player could see. Whatever holds a thing back is on or beside
+// a square that it's trying to enter, so clinging to a ribbon's side does nothing.
+pub proof fn open_floor_is_never_refused(thing: Thing, ahead: Area, start: [Thing]) {
+  require thing.kind.is_loose and ahead_of(thing, start) == ahead and start.has(thing)
+  require every other in start {
+    other == thing or is_out_of_the_way(other.area, thing.area, ahead)
+  }
+
+  claim moved(thing, start, []).area == ahead
+
+  prove every other in start {
+    if other != thing and wish_of(other, start, []) is some(rival) { not rival.to.overlaps(ahead) }
+  } by {
+    if wish_of(other, start, []) is some(rival) {
+      spec square = Square { x: max(rival.to.x, ahead.x), y: max(rival.to.y, ahead.y) }.area()
+      prove if rival.to.overlaps(ahead) {
+        square.overlaps(ahead) and not square.overlaps(thing.area) and other.area.touches(square)
+      }
+    }
+  }
+}
+
+spec fn is_out_of_the_way(other: Area, from: Area, to: Area) -> Bool {
+  not other.overlaps(to) and every square: Square {
+    if square.area().overlaps(to) and not square.area().overlaps(from) {
+      not other.touches(square.area())
+    }
+  }
 }
 
 // Nothing gets to go first, so a thing moves the same way however the things are listed.
