@@ -1,4 +1,4 @@
-import ./grid { Area }
+import ./grid { Area, rows }
 import ./things { Charge, Kind, Thing }
 
 pub fn put(kind: Kind, x: Int, y: Int, charge: Charge = 0) -> Thing {
@@ -6,14 +6,26 @@ pub fn put(kind: Kind, x: Int, y: Int, charge: Charge = 0) -> Thing {
 }
 
 pub type Near = Int where 0 <= it < 5
-pub type Crowd = List<(Kind, Near, Near, Charge)>
+
+// Only ribbons and radiators cover more than one square.
+pub table Shape | width: Int | height: Int {
+  single        | 1          | 1
+  wide          | 2          | 1
+  wider         | 3          | 1
+  tall          | 1          | 2
+  taller        | 1          | 3
+}
+
+pub type Crowd = List<(Kind, Near, Near, Charge, Shape)>
 
 // Puts generated things close together, so that many of them touch.
 pub fn crowded_corner(crowd: Crowd) -> List<Thing> {
   var things = List<Thing>()
-  for (kind, x, y, charge) in crowd {
-    thing = put(kind, x, y, charge: if kind == :radiator { 0 } else { charge })
-    if things.all(other => other.area != thing.area) { things.push(thing) }
+  for (kind, x, y, charge, long_shape) in crowd {
+    shape = if kind is :ribbon | :radiator { long_shape } else { Shape.single }
+    area = Area { x, y: min(y, rows - shape.height), width: shape.width, height: shape.height }
+    thing = Thing { kind, area, charge: if kind == :radiator { 0 } else { charge } }
+    if things.all(other => not other.area.overlaps(area)) { things.push(thing) }
   }
 
   things
