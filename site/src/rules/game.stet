@@ -2,7 +2,7 @@
 import ./floor { Floor }
 import ./grid { Square }
 import ./motion { is_tidy }
-import ./reaction { is_hair_up, react }
+import ./reaction { drained_during, is_hair_up, react }
 import ./sharing { is_radiator_touched }
 import ./things { Charge, Thing, max_charge, total_charge }
 
@@ -30,12 +30,31 @@ pub type Game {
   // Every unit of charge is accounted for.
   claim total_charge(@things) + @balloon_charge == total_charge(@floor.things) + @rubbed - @drained
   claim if is_tidy(@floor.things, @floor.furniture) { is_tidy(@things, @floor.furniture) }
+  // These hold for any method that's added later too.
+  claim every method { @floor == old @floor and @goal == old @goal }
+  claim every method except [rub] { @rubbed == old @rubbed }
+  claim every method except [place] {
+    @things == old @things and @drained == old @drained and @placements == old @placements
+  }
 
-pub fn Game.new(floor: Floor, goal: Int) -> Game { Game { floor, goal, things: floor.things } }
+pub fn Game.new(floor: Floor, goal: Int) -> Game {
+  claim result.floor == floor and result.goal == goal and result.position() == floor.things
+  claim result.placements.is_empty() and result.rubbed == 0 and result.drained == 0
 
-pub fn Game.charge_in_room(self) -> Int { total_charge(@things) + @balloon_charge }
+  Game { floor, goal, things: floor.things }
+}
 
-pub fn Game.is_won(self) -> Bool { is_hair_up(@things, @goal) }
+pub fn Game.charge_in_room(self) -> Int {
+  claim result == total_charge(@floor.things) + @rubbed - @drained
+
+  total_charge(@things) + @balloon_charge
+}
+
+pub fn Game.is_won(self) -> Bool {
+  claim result == any thing in @things { thing.kind == :guest and thing.charge.abs() >= @goal }
+
+  is_hair_up(@things, @goal)
+}
 
 // All that's on the floor now. If that includes the player's balloon, it comes last.
 pub fn Game.position(self) -> List<Thing> {
@@ -43,6 +62,9 @@ pub fn Game.position(self) -> List<Thing> {
 }
 
 pub fn Game.with_balloon_at(self, square: Square) -> List<Thing> {
+  claim result.size == @things.size + 1 and result[..@things.size] == @things
+  claim result.last() == Thing { kind: :own_balloon, area: square.area(), charge: @balloon_charge }
+
   @things + [Thing { kind: :own_balloon, area: square.area(), charge: @balloon_charge }]
 }
 
@@ -51,6 +73,10 @@ pub fn Game.is_free(self, square: Square) -> Bool {
 }
 
 pub fn Game.can_place_at(self, square: Square) -> Bool {
+  spec is_on_rug = any rug in @floor.rugs { rug.covers(square) }
+  spec is_taken = any thing in @things { thing.area.covers(square) }
+  claim result == (is_on_rug and not is_taken and not @is_won())
+
   not @is_won() and @floor.has_rug_at(square) and @is_free(square)
 }
 
@@ -59,6 +85,11 @@ pub fn Game.rub(edit self, cloth: Cloth) -> Bool {
   claim result == (not old @is_won() and (old @balloon_charge + cloth.gives).abs() <= max_charge)
   claim if result { @rubbed == old @rubbed + cloth.gives } else { identical(self, old self) }
   claim if result { (@charge_in_room() - old @charge_in_room()).abs() == 1 }
+  claim if result {
+    @balloon_square is none
+      and @balloon_charge - old @balloon_charge == if cloth == :wool { -1 } else { 1 }
+  }
+
   claim @things == old @things and @drained == old @drained and @placements == old @placements
 
   if @is_won() { return false }
@@ -79,6 +110,15 @@ pub fn Game.place(edit self, square: Square) -> List<List<Thing>> {
     @placements == old @placements + [Placement { square, charge: old @balloon_charge }]
   }
 
+  // It returns the whole reaction, and the game is left in the last position of that.
+  claim if succeeds {
+    result == react(old @with_balloon_at(square), @floor.furniture, @goal)
+  }
+
+  claim if succeeds {
+    @balloon_square == square and @position() == result[result.size - 1]
+  }
+
   // The balloon never lands on anything, and nothing collides afterward.
   claim if succeeds and is_tidy(@floor.things, @floor.furniture) {
     every things in result { is_tidy(things, @floor.furniture) }
@@ -89,6 +129,9 @@ pub fn Game.place(edit self, square: Square) -> List<List<Thing>> {
   claim if succeeds and @drained != old @drained {
     any things in result { is_radiator_touched(things) }
   }
+
+  // What's booked as drained is just what was joined to a radiator, so it can't hide a leak.
+  claim if succeeds { @drained == old @drained + drained_during(result) }
 
   if @is_won() { fail Refusal.already_won }
   if not @floor.has_rug_at(square) { fail Refusal.off_the_rug }

@@ -27,7 +27,7 @@ type Length = Int where 1 <= it <= columns
 pub data Area { x: Column, y: Row, width: Length = 1, height: Length = 1 }
   where x + width <= columns and y + height <= rows
 
-spec fn Area.covers(self, square: Square) -> Bool {
+pub spec fn Area.covers(self, square: Square) -> Bool {
   @x <= square.x < @x + @width and @y <= square.y < @y + @height
 }
 
