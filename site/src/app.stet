@@ -3,6 +3,9 @@
 import icons { Icon }
 import ./keys
 import ./play
+import ./replay { Replay }
+import ./rules/game { Game }
+import ./rules/rooms { Room }
 import ./sound
 import ./views/board { Board }
 import ./views/help { Help }
@@ -10,6 +13,19 @@ import ./views/panels { Actions, Goal, Ledger }
 import ./views/results { RoomList, Victory }
 import ./views/rub_pad { RubPad }
 import ./words
+
+// These cover every handler and task. A result is saved only after a placement was accepted, and
+// `record_win` makes each of its callers prove that the game is won.
+claim before play.record_win(_, _) { Game.place returned _ }
+
+// There's no other way to save one, or to make up an easier game.
+claim never uses Storage.set except [play.record_win, sound.toggle]
+claim never uses Game.new except [Room.start]
+
+// What's played back is the reaction that the placement really set off.
+claim before Replay.new(shown) {
+  any Game.place(_, _) returned positions { shown == positions }
+}
 
 var is_choosing_room = false
 var is_reading_help = false

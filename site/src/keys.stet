@@ -5,7 +5,8 @@ import ./views/board
 
 pub type Action = rub_wool | rub_plastic | previous_square | next_square | undo | start_over | hint
 
-pub const commands: List<Command<Action>> = [
+// If this is a constant, the claims in app.stet get stuck on whether its keys are well formed.
+pub live commands: List<Command<Action>> = [
   Command { id: :rub_wool, label: "Rub on wool", keys: "left" },
   Command { id: :rub_plastic, label: "Rub on plastic", keys: "right" },
   Command { id: :previous_square, label: "Previous square", keys: "up" },
@@ -18,7 +19,7 @@ pub const commands: List<Command<Action>> = [
 var listener = shortcuts.Listener()
 
 pub fn press(event: KeyEvent) {
-  chosen = @listener.press(event, commands) else return
+  chosen = @listener.press(event, @commands) else return
   match chosen {
     :rub_wool => play.rub(:wool)
     :rub_plastic => play.rub(:plastic)

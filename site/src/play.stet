@@ -17,7 +17,7 @@ pub var playing: Replay? = none
 pub var notice: Notice? = none
 var history = History<Game>.new()
 
-live saved = storage.slot("progress", Progress {})
+live saved = storage.slot("progress", Progress())
 
 pub live total_stars = rooms.all.sum(it => stars_in(it))
 pub live room = rooms.all[@room_index]
@@ -36,6 +36,9 @@ pub live charge_in_room = @attempt.charge_in_room() + @still_to_drain
 pub live can_undo = @history.can_undo()
 pub live has_begun = @attempt != @room.start()
 pub live is_celebrating = @playing is none and @attempt.is_won()
+
+// Undo never brings back another room's game, whose win would be saved under this room's name.
+tested claim @attempt.floor == @room.floor and @attempt.goal == @room.goal
 
 pub fn stars_in(chosen: Room) -> Int { @saved.value.stars(chosen.name, chosen.par()) }
 
@@ -94,10 +97,14 @@ pub fn place(square: Square) {
   @notice = none
   sound.plop()
   @playing = Replay(positions)
-  if @attempt.is_won() { record_win(@room.name, @attempt.placements.size) }
+  if @attempt.is_won() { record_win(@room, @attempt) }
 }
 
-fn record_win(take name: Text, placements: Int) { @saved.change(it => it.record(name, placements)) }
+fn record_win(played: Room, game: Game) {
+  proved require game.is_won()
+
+  @saved.change(it => it.record(played, game))
+}
 
 task run_replay {
   run while @playing is not none

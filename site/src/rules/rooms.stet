@@ -16,7 +16,11 @@ pub data Room {
 
 pub fn Room.par(self) -> Int { @solution.size }
 
-pub fn Room.start(self) -> Game { Game(@floor, @goal) }
+pub fn Room.start(self) -> Game {
+  claim result.floor == @floor and result.goal == @goal and result.placements.is_empty()
+
+  Game(@floor, @goal)
+}
 
 pub fn placement(square: Str, charge: Charge) -> Placement {
   Placement { square: Square { x: square[0] - 'A', y: square[1] - '1' }, charge }

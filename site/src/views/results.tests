@@ -1,5 +1,5 @@
-import test_tabs { css }
-import ../helpers { enter, open_party, place, rub, score }
+import test_tabs { BrowserTab, css }
+import ../helpers { enter, open_party, place, rub, score, settle }
 
 with test_tabs
 
@@ -64,4 +64,52 @@ test "saved progress that can't be read is no obstacle" {
   tab.store(:local, "progress", "[oops")
   tab.reload()
   expect tab.is_visible("First Spark")
+}
+
+fn saved_in(tab: BrowserTab) -> Text? { tab.stored(:local, "progress") }
+
+test "a miss saves nothing, and a win is saved under its own room and outlasts Undo" {
+  set_time_limit(120s)
+  tab = open_party()
+  enter(tab, 2)
+  rub(tab, -4)
+  place(tab, "A3")
+  expect score(tab) == ["0 goal 2", "1 par 1"] and saved_in(tab) is none
+
+  // The placement that's undone isn't counted.
+  tab.click("Undo")
+  rub(tab, -6)
+  place(tab, "A3")
+  expect saved_in(tab) == `{"best":{"The Long Ribbon":1}}`
+  tab.click("Undo")
+  tab.click("Start over")
+  expect saved_in(tab) == `{"best":{"The Long Ribbon":1}}`
+}
+
+test "two tabs that play at once keep each other's wins, and those from before" {
+  set_time_limit(120s)
+  (first, second) = (open_party(), open_party())
+  first.store(:local, "progress", `{"best":{"Limbo":6}}`)
+  enter(second, 3)
+  rub(first, -8)
+  rub(second, 8)
+  first.click("Set the balloon on B3")
+  second.click("Set the balloon on A3")
+  for tab in [first, second] {
+    settle(tab)
+    expect saved_in(tab) == `{"best":{"Limbo":6,"First Spark":1,"Over the Cake":1}}`
+    tab.click("Rooms")
+    expect tab.is_visible("7 of 48 stars")
+  }
+}
+
+test "a player who has won every room comes back to the first" {
+  set_time_limit(120s)
+  tab = open_party()
+  results = rooms.all.map(room => "\"{room.name}\":{room.par()}").join(",")
+  tab.store(:local, "progress", `{"best":{` + results + "}}")
+  tab.reload()
+  expect tab.is_visible("Room 1 of 16")
+  tab.click("Rooms")
+  expect tab.is_visible("48 of 48 stars")
 }
