@@ -40,6 +40,12 @@ pub live is_celebrating = @playing is none and @attempt.is_won()
 // Undo never brings back another room's game, whose win would be saved under this room's name.
 tested claim @attempt.floor == @room.floor and @attempt.goal == @room.goal
 
+// The ledger agrees with the picture, even partway through a reaction.
+tested claim @charge_in_room
+  == total_charge(@shown.filter(thing => thing.kind != :own_balloon)) + @balloon_charge
+
+tested claim @charge_in_room == total_charge(@room.floor.things) + @attempt.rubbed - @drained
+
 pub fn stars_in(chosen: Room) -> Int { @saved.value.stars(chosen.name, chosen.par()) }
 
 task resume { enter(rooms.all.find_where(it => stars_in(it) == 0) else 0) }

@@ -14,6 +14,7 @@ pub type Replay {
 
 pub fn Replay.new(take positions: List<List<Thing>>) -> Replay {
   require positions.size >= 2
+  claim result.positions == positions and result.step == 0
 
   Replay { positions }
 }
@@ -32,6 +33,10 @@ pub fn Replay.is_spark(self) -> Bool {
 
 // Returns false once the replay is over.
 pub fn Replay.advance(edit self, seconds: F64) -> Bool {
+  // However long a frame takes, no step is skipped, and it ends only on the last one.
+  claim @positions == old @positions and old @step <= @step <= old @step + 1
+  claim result or old @step == @positions.size - 2
+
   @progress += seconds / (if @is_spark() { spark_seconds } else { slide_seconds })
   if @progress < 1.0 { return true }
   if @step + 2 == @positions.size { return false }

@@ -12,7 +12,10 @@ pub fn Floor.has_rug_at(self, square: Square) -> Bool {
 
 // In reading order.
 pub fn Floor.rug_squares(self) -> List<Square> {
+  claim every square: Square { result.has(square) == @has_rug_at(square) }
+
   squares = List.filled_by(columns * rows, i => Square { x: i % columns, y: i / columns })
+  prove every square: Square { squares[square.y * columns + square.x] == square }
   squares.filter(square => @has_rug_at(square))
 }
 

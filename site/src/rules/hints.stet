@@ -32,6 +32,8 @@ fn wins(game: Game, way: [Placement]) -> Bool {
 
 // The game once the balloon has been rubbed to this charge and set down, unless that's refused.
 pub fn after(game: Game, move: Placement) -> Game? {
+  claim if result is some(next) { next.placements == game.placements + [move] }
+
   var next = game
   while next.balloon_charge != move.charge {
     if not next.rub(if next.balloon_charge < move.charge { :plastic } else { :wool }) {

@@ -1,3 +1,4 @@
+import ./grid { Square }
 import ./rooms { Room, placement }
 
 fn hint_after(room: Room, move: Placement) -> Hint? {
@@ -25,6 +26,19 @@ test "after any first placement in any room, the hints lead to a win" {
       }
 
       expect game.is_won()
+    }
+  }
+}
+
+// The search that checks each room's par would pass if these were too few.
+test "every charge is tried on every square of a rug" {
+  for room in rooms.all {
+    moves = Set.of(every_placement(room.start()))
+    for rug in room.floor.rugs {
+      for i in 0..rug.width * rug.height {
+        square = Square { x: rug.x + i % rug.width, y: rug.y + i / rug.width }
+        for charge in -12..=12 { expect moves.has(Placement { square, charge }) }
+      }
     }
   }
 }

@@ -15,6 +15,8 @@ pub fn is_hair_up(things: [Thing], goal: Int) -> Bool {
 
 // In one step, either charge passes or things slide. Charge is quicker, so it goes first.
 pub fn step(things: [Thing], furniture: [Furniture]) -> List<Thing> {
+  claim never panics
+  claim terminates
   claim result.size == things.size
   claim is_radiator_touched(things) or total_charge(result) == total_charge(things)
   claim total_charge(result) == total_charge(things) - grounded_charge(things)
