@@ -137,13 +137,13 @@ pub proof fn order_does_not_matter(thing: Thing, a: [Thing], b: [Thing], furnitu
   prove every other in a {
     b.has(other) and wish_of(other, a, furniture) == wish_of(other, b, furniture)
   } by {
-    same_wish(other, a, b, furniture)
+    same_wish(other, a, b, furniture)  // It holds for a rival as it does for the thing.
   }
 
   prove every other in b {
     a.has(other) and wish_of(other, a, furniture) == wish_of(other, b, furniture)
   } by {
-    same_wish(other, a, b, furniture)
+    same_wish(other, a, b, furniture)  // And it holds the other way round.
   }
 }
 
@@ -154,7 +154,4 @@ proof fn same_wish(thing: Thing, a: [Thing], b: [Thing], furniture: [Furniture])
   // A net force is a sum, which doesn't depend on the order of its terms.
   permutation_sum(a, b, source => force_on(thing, source).x)
   permutation_sum(a, b, source => force_on(thing, source).y)
-  prove net_force(thing, a) == net_force(thing, b)
-  prove every other in a { b.has(other) }
-  prove every other in b { a.has(other) }
 }

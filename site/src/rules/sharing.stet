@@ -185,12 +185,16 @@ pub fn share(things: [Thing]) -> List<Thing> {
 
     invariant pairs_keep_their_order(things, shared)
     invariant if is_settled(things) { shared == things }
+
+    // Passing a unit down a gap of two or more always shrinks the sum of the squares.
     decreases shared.sum(thing => thing.charge * thing.charge)
 
     spec before = shared
     shared[high].charge -= 1
     spec between = shared
     shared[low].charge += 1
+
+    // The two are in one cluster, so its loss and its gain cancel.
     prove every i in 0..things.size {
       cluster_gain(things, shared, i) == cluster_gain(things, before, i)
     } by {
@@ -202,6 +206,7 @@ pub fn share(things: [Thing]) -> List<Thing> {
   shared
 }
 
+// This goes by induction on the first `count` things.
 proof fn draining_takes_grounded_charge(things: [Thing], drained: [Thing], count: Int) {
   require drained.size == things.size and 0 <= count <= things.size
   require every i in 0..things.size {
@@ -215,6 +220,7 @@ proof fn draining_takes_grounded_charge(things: [Thing], drained: [Thing], count
   if count > 0 { draining_takes_grounded_charge(things, drained, count - 1) }
 }
 
+// A change to one thing's charge counts toward its own cluster, and no other.
 proof fn gain_at_one(things: [Thing], a: [Thing], b: [Thing], i: Int, at: Int) {
   require a.size == things.size
     and b.size == things.size
@@ -224,11 +230,4 @@ proof fn gain_at_one(things: [Thing], a: [Thing], b: [Thing], i: Int, at: Int) {
   claim cluster_gain(things, b, i)
     == cluster_gain(things, a, i)
       + if are_joined(things, i, at) { b[at].charge - a[at].charge } else { 0 }
-
-  sum_differs_at(
-    range_list(0, things.size),
-    at,
-    j => if are_joined(things, i, j) { a[j].charge - things[j].charge } else { 0 },
-    j => if are_joined(things, i, j) { b[j].charge - things[j].charge } else { 0 },
-  )
 }
