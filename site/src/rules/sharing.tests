@@ -24,6 +24,17 @@ test "among three, a tie for the odd unit goes to the one that's listed first" {
   expect charges(share([right, left, middle])) == [3 * sign, 2 * sign, 3 * sign]
 }
 
+// This comes up in room 7, where the guest needs 4.
+test "a guest between two richer scraps doesn't get an odd unit, whichever is listed first" {
+  (above, below) = each((-6, -3), (-3, -6))
+  things = [
+    put(:scrap, 7, 3, charge: above),
+    put(:guest, 7, 4, charge: -2),
+    put(:scrap, 7, 5, charge: below),
+  ]
+  expect charges(share(things)) == [-4, -3, -4]
+}
+
 test "charge runs the whole length of a chain, but not across a corner" {
   ribbon = Thing { kind: :ribbon, area: Area { x: 1, y: 0, height: 3 } }
   things = [put(:own_balloon, 0, 0, charge: 12), put(:guest, 2, 2), put(:cat, 3, 3), ribbon]
