@@ -30,23 +30,17 @@ spec fn cluster_gain(before: [Thing], after: [Thing], i: Int) -> Int {
     .sum(j => if are_joined(before, i, j) { after[j].charge - before[j].charge } else { 0 })
 }
 
-// If two things are joined only to each other, the one that had more doesn't end with less.
-spec fn pairs_keep_their_order(before: [Thing], after: [Thing]) -> Bool {
+// Of any two things that are joined, the one that had more doesn't end with less.
+spec fn nothing_overtakes(before: [Thing], after: [Thing]) -> Bool {
   require after.size == before.size
 
   every i in 0..before.size {
     every j in 0..before.size {
-      if is_pair(before, i, j) and before[i].charge > before[j].charge {
+      if are_joined(before, i, j) and before[i].charge > before[j].charge {
         after[i].charge >= after[j].charge
       }
     }
   }
-}
-
-spec fn is_pair(things: [Thing], i: Int, j: Int) -> Bool {
-  require 0 <= i < things.size
-
-  every k in 0..things.size { are_joined(things, i, k) == (k == i or k == j) }
 }
 
 // There's nothing for a radiator to take, and no difference that whole units could split.
@@ -147,7 +141,7 @@ pub fn share(things: [Thing]) -> List<Thing> {
   }
 
   // The odd unit stays where it was, and nothing passes unless it has to.
-  claim pairs_keep_their_order(things, result)
+  claim nothing_overtakes(things, result)
   claim if is_settled(things) { result == things }
   claim terminates
 
@@ -183,7 +177,7 @@ pub fn share(things: [Thing]) -> List<Thing> {
       is_grounded(things, i) or cluster_gain(things, shared, i) == 0
     }
 
-    invariant pairs_keep_their_order(things, shared)
+    invariant nothing_overtakes(things, shared)
     invariant if is_settled(things) { shared == things }
 
     // Passing a unit down a gap of two or more always shrinks the sum of the squares.
