@@ -102,6 +102,23 @@ spec fn is_level(things: [Thing], clusters: [Int], i: Int) -> Bool {
   }
 }
 
+// All that are in thing `i`'s cluster and have the same charge, including itself.
+fn level_with(i: Int, things: [Thing], clusters: [Int]) -> List<Int> {
+  require 0 <= i < things.size and clusters.size == things.size
+  claim every j: Int {
+    result.has(j)
+      == (0 <= j < things.size
+        and clusters[j] == clusters[i]
+        and things[j].charge == things[i].charge)
+  }
+
+  claim result.has(i)
+
+  indexes = List.filled_by(things.size, j => j)
+  prove every j in 0..things.size { indexes[j] == j }
+  indexes.filter(j => clusters[j] == clusters[i] and things[j].charge == things[i].charge)
+}
+
 pub fn share(things: [Thing]) -> List<Thing> {
   claim differ_only_in_charge(result, things)
 
@@ -162,7 +179,7 @@ pub fn share(things: [Thing]) -> List<Thing> {
 
   proof draining_takes_grounded_charge(things, drained, things.size)
 
-  while widest_gap(shared, clusters) is some((high, low)) {
+  while widest_gap(shared, clusters) is some((highest, lowest)) {
     invariant differ_only_in_charge(shared, things)
     invariant total_charge(shared) == total_charge(drained)
     invariant every i in 0..things.size {
@@ -182,6 +199,12 @@ pub fn share(things: [Thing]) -> List<Thing> {
 
     // Passing a unit down a gap of two or more always shrinks the sum of the squares.
     decreases shared.sum(thing => thing.charge * thing.charge)
+
+    // Of those that are level now, the one that began with least gives first, and takes last.
+    givers = level_with(highest, shared, clusters)
+    takers = level_with(lowest, shared, clusters)
+    high = givers.min_by(i => things[i].charge) else panic("a thing is level with itself")
+    low = takers.max_by(i => things[i].charge) else panic("a thing is level with itself")
 
     spec before = shared
     shared[high].charge -= 1

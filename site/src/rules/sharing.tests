@@ -1,5 +1,6 @@
-import ./grid { Area }
+import ./grid { Area, columns }
 import ./helpers { Crowd, crowded_corner, put }
+import ./things { Charge }
 
 fn charges(things: [Thing]) -> List<Int> { things.map(thing => thing.charge) }
 
@@ -33,6 +34,15 @@ test "a guest between two richer scraps doesn't get an odd unit, whichever is li
     put(:scrap, 7, 5, charge: below),
   ]
   expect charges(share(things)) == [-4, -3, -4]
+}
+
+// Generated rooms seldom have a chain of three, so this makes nothing else.
+type ChainCharges = List<Charge> where 3 <= it.size <= columns
+
+test "a long chain settles its ties the same way for either sign" (amounts: ChainCharges) {
+  chain = List.filled_by(amounts.size, x => put(:scrap, x, 0, charge: amounts[x]))
+  swapped = chain.map(thing => Thing { ..thing, charge: -thing.charge })
+  expect charges(share(swapped)) == charges(share(chain)).map(charge => -charge)
 }
 
 test "charge runs the whole length of a chain, but not across a corner" {
