@@ -28,3 +28,12 @@ test "keys don't reach the game while the rules are open" {
   for key in ["left", "escape"] { tab.press(key) }
   expect not tab.is_visible("Push and pull") and balloon_charge(tab) == "0"
 }
+
+test "the arrows move on from a square that was clicked, once the mouse has left the room" {
+  set_time_limit(120s)
+  tab = open_party()
+  tab.click("Set the balloon on B2")
+  tab.hover("Hint")
+  tab.press("down")
+  expect tab.is_focused("Set the balloon on B3")
+}
