@@ -1,4 +1,4 @@
-import test_tabs
+import test_tabs { css }
 import ./helpers { balloon_charge, open_party, said, score, settle }
 
 with test_tabs
@@ -36,4 +36,20 @@ test "the arrows move on from a square that was clicked, once the mouse has left
   tab.hover("Hint")
   tab.press("down")
   expect tab.is_focused("Set the balloon on B3")
+}
+
+test "each arrow goes one square from the chosen one, wherever the mouse has been since" {
+  set_time_limit(120s)
+  tab = open_party()
+  spots = ["B2", "B3", "B4"].map(square => "Set the balloon on {square}")
+  for resting_place in spots + [css("#room"), "Hint"] {
+    for from, spot in spots {
+      for (key, steps) in [("up", -1), ("down", 1)] {
+        tab.click(spot)
+        tab.hover(resting_place)
+        tab.press(key)
+        expect tab.is_focused(spots[(from + steps).floor_mod(spots.size)])
+      }
+    }
+  }
 }
