@@ -73,9 +73,9 @@ pub fn aim(event: PointerEvent) { @pointed = square_of(event) }
 
 // Moves the focus forward or back through the squares of the rugs.
 pub fn move_focus(steps: Int) {
-  squares = play.room.floor.rug_squares()
-  next = squares.find_where(square => square == @pointed).map(index => index + steps) else 0
-  Window.focus_match(".spot", next.floor_mod(squares.size))
+  spots = Window.find(".spot", "")
+  next = spots.find_where(((_, has_focus)) => has_focus).map(index => index + steps) else 0
+  Window.focus_match(".spot", next.floor_mod(spots.size))
 }
 
 pub view Board() {
