@@ -1,5 +1,5 @@
 import test_tabs { BrowserTab, css }
-import ../helpers { color_on, enter, open_party, rub }
+import ../helpers { color_on, enter, open_party, rub, settle }
 
 with test_tabs
 
@@ -29,4 +29,23 @@ test "pointing at a charged thing shows its reach, and a hint marks its square" 
   expect is_tinted(tab, "D6") and not is_tinted(tab, "E6")
   tab.click("Hint")
   expect color_on(tab, "A3", dy: -9.0) == "#dc3440" and color_on(tab, "A2", dy: -9.0) == "#7a52b3"
+}
+
+const rug_purple = "#8a63c4"
+
+fn is_balloon_drawn_on(tab: BrowserTab, square: Str) -> Bool {
+  color_on(tab, square, dx: 20.0, dy: -9.0) != rug_purple
+}
+
+test "a balloon that was dropped by a finger leaves no ghost on the rug after Start over" {
+  set_time_limit(120s)
+  tab = open_party()
+  rub(tab, -4)
+  tab.finger_down(css("#cloths"), 10.0, 60.0)
+  tab.finger_move("Set the balloon on B3", 40.0, 40.0)
+  expect is_balloon_drawn_on(tab, "B3")
+  tab.finger_up()
+  settle(tab)
+  tab.tap("Start over")
+  expect not is_balloon_drawn_on(tab, "B3")
 }
