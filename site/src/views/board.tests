@@ -49,3 +49,16 @@ test "a balloon that was dropped by a finger leaves no ghost on the rug after St
   tab.tap("Start over")
   expect not is_balloon_drawn_on(tab, "B3")
 }
+
+test "no preview outlasts a touch, wherever it began and however it ended" {
+  set_time_limit(120s)
+  tab = open_party()
+  for origin in [css("#room"), css("#cloths")] {
+    for is_interrupted in [true, false] {
+      tab.finger_down(origin, 10.0, 60.0)
+      tab.finger_move("Set the balloon on B2", 40.0, 40.0)
+      if is_interrupted { tab.cancel_touch() } else { tab.finger_up() }
+      expect not is_balloon_drawn_on(tab, "B2")
+    }
+  }
+}
