@@ -71,6 +71,8 @@ pub fn square_of(event: PointerEvent) -> Square? {
 
 pub fn aim(event: PointerEvent) { @pointed = square_of(event) }
 
+pub fn stop_aiming() { @pointed = none }
+
 // Moves the focus forward or back through the squares of the rugs.
 pub fn move_focus(steps: Int) {
   spots = Window.find(".spot", "")
@@ -79,7 +81,7 @@ pub fn move_focus(steps: Int) {
 }
 
 pub view Board() {
-  <div class="board" on.pointermove={aim(event)} on.pointerleave={@pointed = none}>
+  <div class="board" on.pointermove={aim(event)} on.pointerleave={stop_aiming()}>
     // A click that misses the buttons is off the rug, and the player is told so.
     <div role="presentation" on.click={if square_of(event) is some(square) { play.place(square) }}>
       <canvas
@@ -103,7 +105,7 @@ view Spot(square: Square) {
     style.top="{100.0 * corner.y / layout.height}%"
     style.width="{100.0 * square_size / layout.width}%"
     on.focus={@pointed = square}
-    on.blur={@pointed = none}
+    on.blur={stop_aiming()}
     on.click={play.place(square)}
   ></button>
 }

@@ -36,7 +36,12 @@ pub view RubPad() {
     if current.pointer != event.id { return }
     if current.cloth is none and cloth_under(current.at) is some(cloth) { play.rub(cloth) }
     if board.square_of(event) is some(square) { play.place(square) }
+    let_go()
+  }
+
+  fn let_go() {
     @stroke = none
+    board.stop_aiming()
   }
 
   fn draw(pen: Pen, time: F64) {
@@ -53,7 +58,7 @@ pub view RubPad() {
       on.pointerdown={begin(event)}
       on.pointermove={follow(event)}
       on.pointerup={finish(event)}
-      on.pointercancel={@stroke = none}
+      on.pointercancel={let_go()}
     ></canvas>
     <div class="buttons">
       for cloth in Cloth.all {
