@@ -129,6 +129,21 @@ test "the balloon can be rubbed and carried to the rug in one drag" {
   expect score(tab) == ["2 goal 2", "1 par 1"]
 }
 
+test "a balloon that's carried over the wool to a rug keeps its charge" {
+  set_time_limit(120s)
+  tab = open_party()
+  enter(tab, 9)
+  rub(tab, 12)
+  tab.point_at(css(pad), 150.0, 60.0)
+  tab.pointer_down()
+  for x in [120.0, 90.0, 60.0, 30.0, 0.0] { tab.point_at(css(pad), x, 60.0) }
+  tab.point_at("Set the balloon on C1", 40.0, 40.0)
+  expect balloon_charge(tab) == "+12"
+  tab.pointer_up()
+  settle(tab)
+  expect said(tab) == "Lena's hair is standing on end!"
+}
+
 test "a tap is one rub, an interrupted touch is none, and two fingers don't rub between them" {
   set_time_limit(120s)
   tab = open_party()
