@@ -5,7 +5,7 @@ import ../art/brush { Pen }
 import ../art/cloths
 import ../art/layout { Point }
 import ../play
-import ../rubbing { Stroke, cloth_under }
+import ../rubbing { Stroke }
 import ../rules/game { Cloth }
 import ../words { signed }
 import ./animation { animate }
@@ -19,7 +19,7 @@ pub view RubPad() {
   var stroke: Stroke? = none
 
   fn begin(event: PointerEvent) {
-    if event.button == 0 { @stroke = Stroke { pointer: event.id, at: point_of(event) } }
+    if event.button == 0 { @stroke = Stroke(event.id, point_of(event)) }
   }
 
   fn follow(event: PointerEvent) {
@@ -30,11 +30,10 @@ pub view RubPad() {
     board.aim(event)
   }
 
-  // A tap is too short for a rub, but it counts as one, so that it doesn't seem to be ignored.
   fn finish(event: PointerEvent) {
     current = @stroke else return
     if current.pointer != event.id { return }
-    if current.cloth is none and cloth_under(current.at) is some(cloth) { play.rub(cloth) }
+    for cloth in current.rubs_on_release() { play.rub(cloth) }
     if board.square_of(event) is some(square) { play.place(square) }
     let_go()
   }
