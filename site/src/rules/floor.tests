@@ -1,3 +1,5 @@
+import tasks
+
 test "a plan is read into things, furniture and rugs" {
   floor = read_plan("""
     ~ ~ . . . R R . .
@@ -17,4 +19,21 @@ test "a plan is read into things, furniture and rugs" {
     Thing { kind: :guest, area: Area { x: 8, y: 2 } },
     Thing { kind: :scrap, area: Area { x: 1, y: 4 } },
   ]
+}
+
+// Reads a plan that's bare but for these marks at its top left. It's none if that's refused.
+fn read_corner(corner: [List<Text>]) -> Floor? {
+  plan = List
+    .filled_by(rows, y => List.filled_by(columns, x => mark_at(corner, x, y)).join(" "))
+    .join("\n")
+  tasks.isolated(() => read_plan(plan)) catch _ { return none }
+}
+
+fn mark_at(corner: [List<Text>], x: Int, y: Int) -> Text {
+  if y < corner.size and x < corner[y].size { corner[y][x] } else { "." }
+}
+
+test "a plan with an L-shaped rug is refused" {
+  expect read_corner([["~", "~"], ["~", "."]]) is none
+  expect read_corner([["~", "~"], ["~", "~"]]) is not none
 }
