@@ -37,3 +37,21 @@ test "a plan with an L-shaped rug is refused" {
   expect read_corner([["~", "~"], ["~", "."]]) is none
   expect read_corner([["~", "~"], ["~", "~"]]) is not none
 }
+
+test "every shape within three squares by three is read just as it's drawn, or is refused" {
+  mark = each("~", "r", "T")
+  for pattern in 0..512 {
+    corner = List.filled_by(3, y => {
+      List.filled_by(3, x => if ((pattern >> (3 * y + x)) & 1) == 1 { "{mark}" } else { "." })
+    })
+
+    floor = read_corner(corner) else continue
+    areas = floor.rugs + floor.things.map(it => it.area) + floor.furniture.map(it => it.area)
+    for y in 0..rows {
+      for x in 0..columns {
+        layers = areas.count(area => area.overlaps(Area { x, y }))
+        expect layers == if mark_at(corner, x, y) == mark { 1 } else { 0 }
+      }
+    }
+  }
+}
