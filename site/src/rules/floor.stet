@@ -43,6 +43,8 @@ pub fn read_plan(plan: Str) -> Floor {
     panic("a plan is the wrong size")
   }
 
+  if has_inside_corner(marks) { panic("a plan has a shape that isn't a rectangle") }
+
   var floor = Floor {}
   for y, row in marks {
     for x, mark in row {
@@ -55,6 +57,18 @@ pub fn read_plan(plan: Str) -> Floor {
   }
 
   floor
+}
+
+// Any shape but a rectangle fills just three squares of some block of four.
+fn has_inside_corner(marks: [List<Str>]) -> Bool {
+  for y in 1..rows {
+    for x in 1..columns {
+      block = [marks[y - 1][x - 1], marks[y - 1][x], marks[y][x - 1], marks[y][x]]
+      if block.any(mark => mark != "." and block.count(other => other == mark) == 3) { return true }
+    }
+  }
+
+  false
 }
 
 fn Floor.add(edit self, mark: Str, area: Area) {

@@ -1,3 +1,4 @@
+import sim
 import tasks
 
 test "a plan is read into things, furniture and rugs" {
@@ -21,7 +22,7 @@ test "a plan is read into things, furniture and rugs" {
   ]
 }
 
-// Reads a plan that's bare but for these marks at its top left. It's none if that's refused.
+// Reads a plan that's bare but for these marks at its top left. It's none if that panics.
 fn read_corner(corner: [List<Text>]) -> Floor? {
   plan = List
     .filled_by(rows, y => List.filled_by(columns, x => mark_at(corner, x, y)).join(" "))
@@ -34,11 +35,13 @@ fn mark_at(corner: [List<Text>], x: Int, y: Int) -> Text {
 }
 
 test "a plan with an L-shaped rug is refused" {
+  sim.allow_panics(1)
   expect read_corner([["~", "~"], ["~", "."]]) is none
   expect read_corner([["~", "~"], ["~", "~"]]) is not none
 }
 
 test "every shape within three squares by three is read just as it's drawn, or is refused" {
+  sim.allow_panics(512)
   mark = each("~", "r", "T")
   for pattern in 0..512 {
     corner = List.filled_by(3, y => {
