@@ -62,3 +62,13 @@ test "no preview outlasts a touch, wherever it began and however it ended" {
     }
   }
 }
+
+test "a stray balloon's reach can be seen with the keyboard alone" {
+  set_time_limit(120s)
+  tab = open_party()
+  enter(tab, 3)
+  tab.hover("Hint")
+  expect not is_tinted(tab, "D6")
+  tab.press("t")
+  expect is_tinted(tab, "D6") and not is_tinted(tab, "E6")
+}
