@@ -1,5 +1,7 @@
 import test_tabs { BrowserTab, css }
-import ../helpers { color_on, enter, open_party, rub, settle }
+import ../helpers { color_on, enter, open_party, place, rub, settle }
+import ../rules/hints { after }
+import ../rules/rooms { placement }
 
 with test_tabs
 
@@ -71,4 +73,34 @@ test "a stray balloon's reach can be seen with the keyboard alone" {
   expect not is_tinted(tab, "D6")
   tab.press("t")
   expect is_tinted(tab, "D6") and not is_tinted(tab, "E6")
+}
+
+fn tints(tab: BrowserTab) -> List<Text> {
+  ["C1", "G5", "I1"].map(square => color_on(tab, square, dx: -28.0, dy: 20.0))
+}
+
+test "T shows what the mouse does for each charged thing in turn, and then for the chosen square" {
+  set_time_limit(180s)
+  game = after(rooms.all[10].start(), placement("A1", 9)) else panic("that was refused")
+  charged = game.position().filter(thing => thing.charge != 0)
+  tab = open_party()
+  enter(tab, 11)
+  rub(tab, 9)
+  place(tab, "A1")
+
+  scale = tab.bounding_box(css("#room")).width / layout.width
+  by_mouse = (charged.map(thing => thing.area) + [Square { x: 1, y: 0 }.area()]).map(area => {
+    point = layout.center_of(area) * scale
+    tab.point_at(css(".board"), point.x, point.y)
+    tints(tab)
+  })
+
+  expect Set.of(by_mouse).size == 4
+
+  tab.hover("Hint")
+  tab.press("down")
+  for expected in by_mouse + by_mouse[..1] {
+    tab.press("t")
+    expect tints(tab) == expected
+  }
 }
