@@ -14,24 +14,30 @@ import ../rules/things { Thing }
 import ../words
 import ./animation { animate }
 
-// The square that has the pointer or the keyboard's focus.
-var pointed: Square? = none
+// The pointer or the keyboard's focus picks out a square, and a key picks out one of `play.shown`.
+type Target = square(Square) | thing(index: Int)
+
+var target: Target? = none
+
+live pointed: Square? = if @target is some(:square(square)) { square } else { none }
 
 // The position that there would be if the balloon were set down on that square.
 live planned = plan(@pointed)
 
 // The reach that's shown is that of the thing that's pointed at, or else of the player's balloon.
-live inspected = thing_on(@pointed) else play.shown.first_where(it => it.kind == :own_balloon)
+live inspected = thing_at(@target) else play.shown.first_where(it => it.kind == :own_balloon)
 
-fn plan(target: Square?) -> List<Thing>? {
-  square = try target
+fn plan(choice: Square?) -> List<Thing>? {
+  square = try choice
   if play.playing is not none or not play.attempt.can_place_at(square) { return none }
   play.attempt.with_balloon_at(square)
 }
 
-fn thing_on(target: Square?) -> Thing? {
-  square = try target
-  (@planned else play.shown).first_where(thing => thing.area.overlaps(square.area()))
+fn thing_at(choice: Target?) -> Thing? {
+  match try choice {
+    :square(square) => (@planned else play.shown).first_where(it => it.area.overlaps(square.area()))
+    :thing(index) => play.shown.get(index)
+  }
 }
 
 pub fn current_sprites() -> List<Sprite> {
@@ -69,15 +75,34 @@ pub fn square_of(event: PointerEvent) -> Square? {
   square_under(offset * (layout.width / bounds.width))
 }
 
-pub fn aim(event: PointerEvent) { @pointed = square_of(event) }
+pub fn aim(event: PointerEvent) {
+  @target = square_of(event).map(square => Target.square(square))
+}
 
-pub fn stop_aiming() { @pointed = none }
+pub fn stop_aiming() { @target = none }
+
+// Which of the rugs' squares has the focus.
+fn focused_spot() -> Int? {
+  Window.find(".spot", "").find_where(((_, has_focus)) => has_focus)
+}
 
 // Moves the focus forward or back through the squares of the rugs.
 pub fn move_focus(steps: Int) {
-  spots = Window.find(".spot", "")
-  next = spots.find_where(((_, has_focus)) => has_focus).map(index => index + steps) else 0
-  Window.focus_match(".spot", next.floor_mod(spots.size))
+  next = focused_spot().map(index => index + steps) else 0
+  Window.focus_match(".spot", next.floor_mod(play.room.floor.rug_squares().size))
+}
+
+// Goes through the charged things, and then back to the square that has the focus.
+pub fn show_next_reach() {
+  from = if @target is some(:thing(index)) { index + 1 } else { 0 }
+  for index, thing in play.shown {
+    if index >= from and thing.charge != 0 {
+      @target = :thing(index)
+      return
+    }
+  }
+
+  @target = focused_spot().map(index => Target.square(play.room.floor.rug_squares()[index]))
 }
 
 pub view Board() {
@@ -104,7 +129,7 @@ view Spot(square: Square) {
     style.left="{100.0 * corner.x / layout.width}%"
     style.top="{100.0 * corner.y / layout.height}%"
     style.width="{100.0 * square_size / layout.width}%"
-    on.focus={@pointed = square}
+    on.focus={@target = :square(square)}
     on.blur={stop_aiming()}
     on.click={play.place(square)}
   ></button>
