@@ -43,12 +43,14 @@ test "a plan with an L-shaped rug is refused" {
 test "every shape within three squares by three is read just as it's drawn, or is refused" {
   sim.allow_panics(512)
   mark = each("~", "r", "T")
+  var accepted = 0
   for pattern in 0..512 {
     corner = List.filled_by(3, y => {
       List.filled_by(3, x => if ((pattern >> (3 * y + x)) & 1) == 1 { "{mark}" } else { "." })
     })
 
     floor = read_corner(corner) else continue
+    accepted += 1
     areas = floor.rugs + floor.things.map(it => it.area) + floor.furniture.map(it => it.area)
     for y in 0..rows {
       for x in 0..columns {
@@ -57,4 +59,7 @@ test "every shape within three squares by three is read just as it's drawn, or i
       }
     }
   }
+
+  // This many of the patterns are made only of rectangles.
+  expect accepted == 208
 }
