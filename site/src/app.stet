@@ -18,7 +18,7 @@ import ./words
 // `record_win` makes each of its callers prove that the game is won.
 claim before play.record_win(_, _) { Game.place returned _ }
 
-// There's no other way to save one, or to make up an easier game.
+// There's no other way to save one, or to begin a game.
 claim never uses Storage.set except [play.record_win, sound.toggle]
 claim never uses Game.new except [Room.start]
 

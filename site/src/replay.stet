@@ -37,6 +37,9 @@ pub fn Replay.advance(edit self, seconds: F64) -> Bool {
   claim @positions == old @positions and old @step <= @step <= old @step + 1
   claim result or old @step == @positions.size - 2
 
+  // Nor does it stall.
+  claim if old @progress >= 0.0 and seconds >= spark_seconds { not result or @step > old @step }
+
   @progress += seconds / (if @is_spark() { spark_seconds } else { slide_seconds })
   if @progress < 1.0 { return true }
   if @step + 2 == @positions.size { return false }

@@ -30,6 +30,7 @@ pub fn Progress.stars(self, room: Str, par: Int) -> Int {
 
 pub fn Progress.record(edit self, room: Room, game: Game) {
   proved require game.is_won()
+  require game.floor == room.floor and game.goal == room.goal
 
   spec taken = game.placements.size
   claim @best.get(room.name) == min(taken, (old @best).get(room.name) else taken)
