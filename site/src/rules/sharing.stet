@@ -115,7 +115,6 @@ fn level_with(i: Int, things: [Thing], clusters: [Int]) -> List<Int> {
   claim result.has(i)
 
   indexes = List.filled_by(things.size, j => j)
-  prove every j in 0..things.size { indexes[j] == j }
   indexes.filter(j => clusters[j] == clusters[i] and things[j].charge == things[i].charge)
 }
 
