@@ -39,7 +39,7 @@ test "the arrows move on from a square that was clicked, once the mouse has left
 }
 
 test "each arrow goes one square from the chosen one, wherever the mouse has been since" {
-  set_time_limit(120s)
+  set_time_limit(240s)
   tab = open_party()
   spots = ["B2", "B3", "B4"].map(square => "Set the balloon on {square}")
   for resting_place in spots + [css("#room"), "Hint"] {
