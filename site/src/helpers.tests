@@ -32,6 +32,9 @@ pub fn said(tab: BrowserTab) -> Text { tab.texts(css("#status")).join("") }
 
 pub fn score(tab: BrowserTab) -> List<Text> { tab.texts(css(".score dd")) }
 
+// At first, rubbed in, drained, and in the room.
+pub fn ledger(tab: BrowserTab) -> List<Text> { tab.texts(css(".ledger dd")) }
+
 pub fn contents(tab: BrowserTab) -> Text { tab.name_of(css("#room")) }
 
 pub fn balloon_charge(tab: BrowserTab) -> Text {

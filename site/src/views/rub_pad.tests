@@ -1,0 +1,75 @@
+import test_tabs { BrowserTab, css }
+import ../helpers { balloon_charge, contents, enter, ledger, open_party, place, rub, score, settle }
+
+with test_tabs
+
+const pad = "#cloths"
+
+// Takes the mouse to each of these distances across the cloths.
+fn sweep(tab: BrowserTab, stops: [Int]) {
+  for x in stops { tab.point_at(css(pad), F64(x), 60.0) }
+}
+
+fn pick_up(tab: BrowserTab, x: Int) {
+  sweep(tab, [x])
+  tab.pointer_down()
+}
+
+fn carry_over_wool_to(tab: BrowserTab, square: Str) {
+  sweep(tab, [120, 90, 60, 30, 0, -30])
+  tab.point_at("Set the balloon on {square}", 40.0, 40.0)
+}
+
+test "a balloon that's rubbed to −8 and carried out over the wool lands with −8" {
+  set_time_limit(120s)
+  tab = open_party()
+  enter(tab, 6)
+  pick_up(tab, 145)
+  sweep(tab, [30, 145, 30, 145])
+  expect balloon_charge(tab) == "−8"
+  carry_over_wool_to(tab, "A2")
+  expect balloon_charge(tab) == "−8"
+  tab.pointer_up()
+  settle(tab)
+  expect contents(tab).contains("paper scrap on F2 with −4") and balloon_charge(tab) == "−4"
+  expect ledger(tab) == ["0", "−8", "0", "−8"]
+  rub(tab, -8)
+  place(tab, "F1")
+  expect score(tab) == ["2 goal 2", "2 par 2"]
+}
+
+test "a finger can rub to +5 on the plastic, and carry that out over both cloths" {
+  set_time_limit(120s)
+  tab = open_party()
+  enter(tab, 13)
+  rub(tab, -12)
+  place(tab, "C5")
+  expect balloon_charge(tab) == "−6"
+  tab.finger_down(css(pad), 175.0, 60.0)
+  for x in [300.0, 175.0, 300.0, 175.0, 300.0] { tab.finger_move(css(pad), x, 60.0) }
+  expect balloon_charge(tab) == "+5"
+  tab.finger_move(css(pad), -10.0, 60.0)
+  tab.finger_move("Set the balloon on C6", 40.0, 40.0)
+  expect balloon_charge(tab) == "+5"
+  tab.finger_up()
+  settle(tab)
+  expect ledger(tab) == ["0", "−1", "0", "−1"]
+  rub(tab, -12)
+  expect balloon_charge(tab) == "−12"
+  place(tab, "B5")
+  expect score(tab) == ["3 goal 3", "3 par 3"]
+}
+
+test "a balloon that fills up, before its last turn or after, lands as it was at the turn" {
+  set_time_limit(120s)
+  (laps, charge) = each((3, "−12"), (2, "−11"))
+  tab = open_party()
+  pick_up(tab, 20)
+  sweep(tab, [145])
+  for _ in 0..laps { sweep(tab, [20, 145]) }
+  expect balloon_charge(tab) == charge
+  carry_over_wool_to(tab, "B3")
+  tab.pointer_up()
+  expect contents(tab).contains("your balloon on B3 with {charge}")
+  expect ledger(tab) == ["0", charge, "0", charge]
+}
