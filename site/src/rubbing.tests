@@ -1,3 +1,7 @@
+import ./rules/game { Game }
+import ./rules/rooms
+import ./rules/things { Charge }
+
 type Across = Int where 0 <= it <= 308
 type Down = Int where 0 <= it <= 128
 type Degrees = Int where 0 <= it < 360
@@ -44,4 +48,111 @@ test "a carry doesn't rub if it bends on its way, or wanders about the room" {
   }
 
   expect stroke.rubs_on_release() == []
+}
+
+// A drag, and the game that it rubs.
+type Hand { stroke: Stroke, game: Game }
+
+fn Hand.new(start: Point, charge: Charge = 0) -> Hand {
+  var game = rooms.all[0].start()
+  for _ in 0..charge.abs() {
+    _ = game.rub(if charge < 0 { :wool } else { :plastic })
+  }
+
+  Hand { stroke: Stroke(1, start), game }
+}
+
+fn Hand.charge(self) -> Charge { @game.balloon_charge }
+
+fn Hand.slide(edit self, to: Point, moves: Int = 1) {
+  from = @stroke.at
+  for i in 1..=moves {
+    point = from + (to - from) * (F64(i) / F64(moves))
+    for cloth in @stroke.move_to(point) { _ = @game.rub(cloth) }
+  }
+}
+
+fn toward(degrees: Int) -> Point {
+  angle = F64(degrees).to_radians()
+  Point { x: angle.cos(), y: angle.sin() }
+}
+
+fn middle_of(cloth: Cloth) -> Point {
+  Point { x: if cloth == :wool { 77.0 } else { 231.0 }, y: 64.0 }
+}
+
+type Swing = Int where 8 <= it <= 60
+type Passes = Int where 1 <= it <= 12
+type Turn = Int where 90 <= it <= 270
+type Tremble = Int where -3 <= it <= 3
+
+// Going back and forth through the middle of a cloth, `swing` to each side.
+type Rubbing {
+  from: Charge,
+  cloth: Cloth,
+  heading: Degrees,
+  swing: Swing,
+  passes: Passes,
+  moves: Moves,
+}
+
+// The last pass is along `heading`.
+fn Rubbing.perform(self) -> Hand {
+  (middle, reach) = (middle_of(@cloth), toward(@heading) * F64(@swing))
+  ends = [middle + reach, middle - reach]
+  var hand = Hand(ends[@passes % 2], charge: @from)
+  for left in reverse 0..@passes { hand.slide(ends[left % 2], moves: @moves) }
+  hand
+}
+
+test "off the cloths, the game is as it was at the last turn" (
+  rubbing: Rubbing,
+  turn: Turn,
+  moves: Moves,
+) {
+  var hand = rubbing.perform()
+  at_turn = hand.game
+  hand.slide(hand.stroke.at + toward(rubbing.heading + turn) * 400.0, moves: moves)
+  expect hand.game == at_turn and hand.stroke.rubs_on_release() == []
+}
+
+test "a trembling hand carries the same charge out" (
+  rubbing: Rubbing,
+  trembles: List<(Tremble, Tremble)>,
+) {
+  var hand = rubbing.perform()
+  (turn, at_turn) = (hand.stroke.at, hand.game)
+  shakes = trembles + [(0, 0)]
+  for step in 6..200 {
+    (x, y) = shakes[step % shakes.size]
+    hand.slide(turn - toward(rubbing.heading) * F64(2 * step) + Point { x: F64(x), y: F64(y) })
+  }
+
+  expect hand.game == at_turn
+}
+
+test "nothing that the hand does in the room changes the charge" (
+  rubbing: Rubbing,
+  way: List<(Across, Down)>,
+) {
+  var hand = rubbing.perform()
+  hand.slide(Point { x: -20.0, y: 64.0 }, moves: 30)
+  carried = hand.game
+  for (x, y) in way {
+    hand.slide(Point { x: F64(-1 - x), y: F64(y) })
+    expect hand.game == carried
+  }
+}
+
+test "a drag that slips off the cloths and comes back loses nothing" (
+  rubbing: Rubbing,
+  heading: Degrees,
+) {
+  var hand = rubbing.perform()
+  step = toward(heading) * 4.0
+  while cloth_under(hand.stroke.at + step) is not none { hand.slide(hand.stroke.at + step) }
+  (edge, at_edge) = (hand.stroke.at, hand.game)
+  hand.slide(edge + step * 10.0, moves: 10)
+  hand.slide(edge)
+  expect hand.game == at_edge
 }
