@@ -120,9 +120,9 @@ test "dragging back and forth on a cloth charges the balloon, and hovering doesn
 test "the balloon can be rubbed and carried to the rug in one drag" {
   set_time_limit(120s)
   tab = open_party()
-  tab.point_at(css(pad), 10.0, 60.0)
+  tab.point_at(css(pad), 130.0, 60.0)
   tab.pointer_down()
-  for x in [130.0, 10.0, 130.0, 10.0] { tab.point_at(css(pad), x, 60.0) }
+  for x in [10.0, 130.0, 10.0, 130.0] { tab.point_at(css(pad), x, 60.0) }
   tab.point_at("Set the balloon on B3", 40.0, 40.0)
   tab.pointer_up()
   settle(tab)

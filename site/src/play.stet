@@ -79,11 +79,11 @@ fn catch_up() {
   @notice = none
 }
 
-pub fn rub(cloth: Cloth) {
+pub fn rub(cloth: Cloth, is_silent: Bool = false) {
   has_rubbed = @attempt.rub(cloth)
   if has_rubbed {
     @playing = none
-    sound.squeak(@attempt.balloon_charge)
+    if not is_silent { sound.squeak(@attempt.balloon_charge) }
   }
 
   // A hint stays up while the player rubs the balloon to the charge that it names.

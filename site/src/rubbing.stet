@@ -2,6 +2,8 @@
 import ./art/cloths
 import ./art/layout { Point }
 import ./rules/game { Cloth }
+import ./rules/things { Charge }
+import ./stretch { Stretch }
 
 const distance_per_rub = 55.0
 
@@ -13,21 +15,57 @@ pub fn cloth_under(point: Point) -> Cloth? {
 
 // A stroke keeps to the first cloth that it rubs, so straying over the other doesn't undo its work.
 // While it goes straight it may only be carrying the balloon to a rug, so its rubs are `withheld`
-// until it turns back or ends on a cloth.
+// until it turns back or ends on a cloth. `charge_on_cloths` counts all of its other rubs.
 pub type Stroke {
   pub readonly pointer: Int,
   pub readonly at: Point,
   start: Point,
+  stretch: Stretch,
+  charge_on_cloths: Charge,
   length: F64 = 0.0,
   toward_next_rub: F64 = 0.0,
   cloth: Cloth? = none,
   withheld: List<Cloth> = [],
 }
 
-pub fn Stroke.new(pointer: Int, start: Point) -> Stroke { Stroke { pointer, at: start, start } }
+pub fn Stroke.new(pointer: Int, start: Point, charge: Charge) -> Stroke {
+  Stroke { pointer, at: start, start, stretch: Stretch(start, charge), charge_on_cloths: charge }
+}
+
+// Off the cloths, the last stretch was carrying. If the stroke comes back, it was rubbing after
+// all.
+fn Stroke.charge(self) -> Charge {
+  if cloth_under(@at) is none { @stretch.charge_at_turn } else { @charge_on_cloths }
+}
+
+// Returns the rubs to give a balloon that has this charge. A rub is taken back by one on the other
+// cloth, so the ledger accounts for that too.
+pub fn Stroke.move_to(edit self, point: Point, charge: Charge) -> List<Cloth> {
+  // A key or a button has changed the charge, and that isn't the stroke's to take back.
+  if charge != @charge() {
+    @stretch = Stretch(@at, charge)
+    @charge_on_cloths = charge
+  }
+
+  from = @at
+  completed = @rub_toward(point)
+  @stretch.move_to(point)
+  corrections = rubs_between(charge, @charge())
+  for cloth in completed {
+    // A full balloon takes no more.
+    @charge_on_cloths = Charge.of(@charge_on_cloths + cloth.gives) else break
+  }
+
+  @stretch.note(from, point, @charge())
+  corrections + completed
+}
+
+fn rubs_between(from: Int, to: Int) -> List<Cloth> {
+  List.filled((to - from).abs(), if to < from { Cloth.wool } else { Cloth.plastic })
+}
 
 // Returns the rubs that this move completes. The count starts over on leaving a cloth.
-pub fn Stroke.move_to(edit self, point: Point) -> List<Cloth> {
+fn Stroke.rub_toward(edit self, point: Point) -> List<Cloth> {
   distance = (point - @at).length()
   is_same_cloth = cloth_under(point) == cloth_under(@at)
   @toward_next_rub = if is_same_cloth { @toward_next_rub + distance } else { 0.0 }

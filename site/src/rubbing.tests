@@ -1,6 +1,5 @@
 import ./rules/game { Game }
 import ./rules/rooms
-import ./rules/things { Charge }
 
 type Across = Int where 0 <= it <= 308
 type Down = Int where 0 <= it <= 128
@@ -12,7 +11,7 @@ fn drag(edit stroke: Stroke, to: Point, moves: Int) -> List<Cloth> {
   from = stroke.at
   var rubs = List<Cloth>()
   for i in 1..=moves {
-    rubs.append(stroke.move_to(from + (to - from) * (F64(i) / F64(moves))))
+    rubs.append(stroke.move_to(from + (to - from) * (F64(i) / F64(moves)), stroke.charge()))
   }
 
   rubs
@@ -21,7 +20,7 @@ fn drag(edit stroke: Stroke, to: Point, moves: Int) -> List<Cloth> {
 test "carrying the balloon off never rubs it" (x: Across, y: Down, heading: Degrees, moves: Moves) {
   start = Point { x: F64(x), y: F64(y) }
   angle = F64(heading).to_radians()
-  var stroke = Stroke(1, start)
+  var stroke = Stroke(1, start, 0)
   expect drag(edit stroke, start + Point { x: angle.cos(), y: angle.sin() } * 400.0, moves) == []
 }
 
@@ -30,19 +29,19 @@ test "going back and forth rubs for its whole length, before it's let go" (moves
   start = Point { x: left, y: 10.0 }
   turn =
     start + each(Point { x: 100.0, y: 0.0 }, Point { x: 0.0, y: 100.0 }, Point { x: 60.0, y: 80.0 })
-  var stroke = Stroke(1, start)
+  var stroke = Stroke(1, start, 0)
   outward = drag(edit stroke, turn, moves)
   expect outward + drag(edit stroke, start, moves) == [cloth, cloth, cloth]
 }
 
 test "a drag that goes one way rubs once it's let go on a cloth" {
-  var stroke = Stroke(1, Point { x: 140.0, y: 60.0 })
+  var stroke = Stroke(1, Point { x: 140.0, y: 60.0 }, 0)
   expect drag(edit stroke, Point { x: 10.0, y: 60.0 }, 13) == []
   expect stroke.rubs_on_release() == [:wool, :wool]
 }
 
 test "a carry doesn't rub if it bends on its way, or wanders about the room" {
-  var stroke = Stroke(1, cloths.middle)
+  var stroke = Stroke(1, cloths.middle, 0)
   for (x, y) in [(80.0, 20.0), (5.0, 70.0), (-500.0, 0.0), (-100.0, 90.0)] {
     expect drag(edit stroke, Point { x, y }, 20) == []
   }
@@ -59,7 +58,7 @@ fn Hand.new(start: Point, charge: Charge = 0) -> Hand {
     _ = game.rub(if charge < 0 { :wool } else { :plastic })
   }
 
-  Hand { stroke: Stroke(1, start), game }
+  Hand { stroke: Stroke(1, start, charge), game }
 }
 
 fn Hand.charge(self) -> Charge { @game.balloon_charge }
@@ -68,7 +67,7 @@ fn Hand.slide(edit self, to: Point, moves: Int = 1) {
   from = @stroke.at
   for i in 1..=moves {
     point = from + (to - from) * (F64(i) / F64(moves))
-    for cloth in @stroke.move_to(point) { _ = @game.rub(cloth) }
+    for cloth in @stroke.move_to(point, @game.balloon_charge) { _ = @game.rub(cloth) }
   }
 }
 
@@ -155,4 +154,54 @@ test "a drag that slips off the cloths and comes back loses nothing" (
   hand.slide(edge + step * 10.0, moves: 10)
   hand.slide(edge)
   expect hand.game == at_edge
+}
+
+// It shows −8 near the wool's right edge, and is heading right.
+fn rubbed_to_minus_eight(y: F64 = 60.0) -> Hand {
+  var hand = Hand(Point { x: 145.0, y })
+  for x in [30.0, 145.0, 30.0, 145.0] { hand.slide(Point { x, y }, moves: 115) }
+  hand
+}
+
+test "the charge builds on the way out, and is taken back if there's no turn" {
+  var hand = rubbed_to_minus_eight()
+  hand.slide(Point { x: 5.0, y: 60.0 }, moves: 140)
+  expect hand.charge() == -10
+  hand.slide(Point { x: -1.0, y: 60.0 })
+  expect hand.charge() == -8
+}
+
+test "a carry that curves up and out has made no turn" {
+  var hand = rubbed_to_minus_eight()
+  hand.slide(Point { x: 70.0, y: 60.0 }, moves: 75)
+  for degrees in 90..=180 {
+    hand.slide(Point { x: 70.0, y: 20.0 } + toward(degrees) * 40.0)
+  }
+
+  hand.slide(Point { x: 30.0, y: -200.0 }, moves: 100)
+  expect hand.charge() == -8
+}
+
+test "a turn just inside the edge counts" {
+  var hand = rubbed_to_minus_eight(y: 2.0)
+  hand.slide(Point { x: 145.0, y: -50.0 }, moves: 52)
+  expect hand.charge() == -8
+}
+
+test "a last unit that's jiggled in at the turn is kept" {
+  var hand = rubbed_to_minus_eight()
+  while hand.charge() > -9 {
+    for x in [140.0, 144.0] { hand.slide(Point { x, y: 60.0 }, moves: 4) }
+  }
+
+  hand.slide(Point { x: -50.0, y: 60.0 }, moves: 100)
+  expect hand.charge() == -9
+}
+
+test "rubbing in circles turns at least once in each half circle" (stop: Degrees) {
+  var hand = Hand(middle_of(:wool) + toward(0) * 35.0)
+  for degrees in 0..=720 + stop { hand.slide(middle_of(:wool) + toward(degrees) * 35.0) }
+  shown = hand.charge()
+  hand.slide(hand.stroke.at + toward(stop + 90) * 400.0, moves: 200)
+  expect shown <= -7 and shown <= hand.charge() <= shown + 2
 }

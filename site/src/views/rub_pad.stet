@@ -19,13 +19,20 @@ pub view RubPad() {
   var stroke: Stroke? = none
 
   fn begin(event: PointerEvent) {
-    if event.button == 0 { @stroke = Stroke(event.id, point_of(event)) }
+    if event.button == 0 {
+      @stroke = Stroke(event.id, point_of(event), play.attempt.balloon_charge)
+    }
   }
 
   fn follow(event: PointerEvent) {
     var current = @stroke else return
     if current.pointer != event.id { return }
-    for cloth in current.move_to(point_of(event)) { play.rub(cloth) }
+
+    // A move can bring a dozen rubs at once, and as many squeaks would be loud.
+    for i, cloth in current.move_to(point_of(event), play.attempt.balloon_charge) {
+      play.rub(cloth, is_silent: i > 0)
+    }
+
     @stroke = current
     board.aim(event)
   }

@@ -35,7 +35,7 @@ test "a balloon that's rubbed to −8 and carried out over the wool lands with �
   expect ledger(tab) == ["0", "−8", "0", "−8"]
   rub(tab, -8)
   place(tab, "F1")
-  expect score(tab) == ["2 goal 2", "2 par 2"]
+  expect score(tab) == ["4 goal 2", "2 par 2"]
 }
 
 test "a finger can rub to +5 on the plastic, and carry that out over both cloths" {
@@ -72,4 +72,16 @@ test "a balloon that fills up, before its last turn or after, lands as it was at
   tab.pointer_up()
   expect contents(tab).contains("your balloon on B3 with {charge}")
   expect ledger(tab) == ["0", charge, "0", charge]
+}
+
+test "what a key does on the way out isn't taken back" {
+  set_time_limit(120s)
+  (key, charge) = each(("r", "0"), ("left", "−11"))
+  tab = open_party()
+  pick_up(tab, 145)
+  sweep(tab, [30, 145, 30, 145, 20])
+  expect ledger(tab) == ["0", "−10", "0", "−10"]
+  tab.press(key)
+  sweep(tab, [-30])
+  expect balloon_charge(tab) == charge and ledger(tab) == ["0", charge, "0", charge]
 }
