@@ -1,9 +1,18 @@
 import test_tabs { BrowserTab, TestColor, becomes_true, css, open_blank_tab, wait }
-import ./art/layout { center_of }
+import ./art/layout { Point, center_of }
 import ./rules/rooms { placement }
 
 pub fn open_party() -> BrowserTab {
   tab = open_blank_tab()
+  tab.visit("/")
+  tab.set_frame_rate(10)
+  tab
+}
+
+pub fn open_on_phone(width: Int, height: Int) -> BrowserTab {
+  tab = open_blank_tab()
+  tab.add_touch_screen()
+  tab.resize(width, height)
   tab.visit("/")
   tab.set_frame_rate(10)
   tab
@@ -41,12 +50,35 @@ pub fn balloon_charge(tab: BrowserTab) -> Text {
   tab.name_of(css("#cloths")).replace("Your balloon has a charge of ", "")
 }
 
+// Where this offset from the middle of a square is on the room's canvas, as it's sized now.
+fn point_on(tab: BrowserTab, square: Str, dx: F64 = 0.0, dy: F64 = 0.0) -> Point {
+  scale = tab.bounding_box(css("#room")).width / layout.width
+  (center_of(placement(square, 0).square.area()) + Point { x: dx, y: dy }) * scale
+}
+
+pub fn tap_on(tab: BrowserTab, square: Str, dy: F64 = 0.0) {
+  point = point_on(tab, square, dy: dy)
+  tab.finger_down(css(".board"), point.x, point.y)
+  tab.finger_up()
+}
+
+pub fn point_to(tab: BrowserTab, square: Str) {
+  point = point_on(tab, square)
+  tab.point_at(css(".board"), point.x, point.y)
+}
+
+// Slides the finger that's down to a square, and lifts it.
+pub fn drop_on(tab: BrowserTab, square: Str) {
+  point = point_on(tab, square)
+  tab.finger_move(css(".board"), point.x, point.y)
+  tab.finger_up()
+}
+
 // The color of the next frame, at this offset from the middle of a square.
 pub fn color_on(tab: BrowserTab, square: Str, dx: F64 = 0.0, dy: F64 = 0.0) -> Text {
   wait(100ms)
-  center = center_of(placement(square, 0).square.area())
-  scale = tab.bounding_box(css("#room")).width / layout.width
-  hex(tab.color_at(css("#room"), (center.x + dx) * scale, (center.y + dy) * scale))
+  point = point_on(tab, square, dx: dx, dy: dy)
+  hex(tab.color_at(css("#room"), point.x, point.y))
 }
 
 pub fn hex(color: TestColor) -> Text { "#{color.r.hex(2)}{color.g.hex(2)}{color.b.hex(2)}" }

@@ -1,5 +1,7 @@
 import test_tabs { BrowserTab, css }
-import ../helpers { color_on, enter, open_party, place, rub, settle }
+import ../helpers {
+  color_on, enter, contents, open_on_phone, open_party, place, rub, said, score, settle, tap_on,
+}
 import ../rules/hints { after }
 import ../rules/rooms { placement }
 
@@ -103,4 +105,43 @@ test "T shows what the mouse does for each charged thing in turn, and then for t
     tab.press("t")
     expect tints(tab) == expected
   }
+}
+
+// Those of these squares that are marked with a reach, on the bare floor or on a rug.
+fn marked(tab: BrowserTab, squares: Str) -> Text {
+  plain = ["#fbecd2", "#f4dfbd", rug_purple]
+  squares.words()
+    .list()
+    .filter(square => not plain.has(color_on(tab, square, dx: -18.0, dy: 18.0)))
+    .join(" ")
+}
+
+test "a tap on a stray balloon leaves its reach on the floor, until the next tap" {
+  set_time_limit(120s)
+  tab = open_on_phone(390, 844)
+  enter(tab, 3)
+  tap_on(tab, "D3")
+  expect marked(tab, "A2 A3 C3 H3 D1 D6 E6") == "A3 C3 H3 D1 D6"
+  expect said(tab) == "That's a stray balloon on D3 with +6, which reaches 6 squares."
+  expect score(tab)[1] == "0 par 1" and tab.is_disabled("Undo")
+  tap_on(tab, "B5")
+  expect marked(tab, "A3 C3 D6") == "" and said(tab).starts_with("No sneaking closer!")
+}
+
+test "a tap on the guest puts a scrap's reach away, and Undo takes no notice of either" {
+  set_time_limit(120s)
+  tab = open_on_phone(390, 844)
+  enter(tab, 6)
+  rub(tab, -8)
+  place(tab, "A2")
+  tap_on(tab, "F2")
+  expect marked(tab, "B2 I2 F5 F1 E1 A3") == "B2 I2 F5 F1"
+
+  // The balloon hides most of A2.
+  expect color_on(tab, "A2", dx: -21.0, dy: 20.0) == rug_purple
+  tap_on(tab, "F6")
+  expect marked(tab, "B2 I2 F4 F1") == "" and said(tab) == "The guest on F6 has no charge."
+  expect score(tab)[1] == "1 par 2"
+  tab.tap("Undo")
+  expect contents(tab).contains("paper scrap on C2;") and tab.is_disabled("Undo")
 }
