@@ -1,6 +1,7 @@
 import test_tabs { BrowserTab, css }
 import ../helpers {
-  color_on, enter, contents, open_on_phone, open_party, place, rub, said, score, settle, tap_on,
+  color_on, contents, drop_on, enter, ledger, open_on_phone, open_party, place, point_to, rub, said,
+  score, settle, tap_on,
 }
 import ../rules/hints { after }
 import ../rules/rooms { placement }
@@ -144,4 +145,132 @@ test "a tap on the guest puts a scrap's reach away, and Undo takes no notice of 
   expect score(tab)[1] == "1 par 2"
   tab.tap("Undo")
   expect contents(tab).contains("paper scrap on C2;") and tab.is_disabled("Undo")
+}
+
+const all_squares: List<Square> = List.filled_by(54, i => Square { x: i % 9, y: i / 9 })
+
+fn figures(tab: BrowserTab) -> List<Text> { [contents(tab)] + score(tab) + ledger(tab) }
+
+// This leaves a stray balloon with +1 on the rug's B3.
+fn open_with_balloon_on_rug() -> BrowserTab {
+  tab = open_on_phone(390, 844)
+  enter(tab, 11)
+  rub(tab, -7)
+  place(tab, "A3")
+  tab
+}
+
+// Between them these have every kind of thing, one that's on a rug and one that's half on.
+test "a tap on any square of any thing names it, and changes nothing" {
+  set_time_limit(300s)
+  (number, square, charge) = each((9, "B1", -7), (11, "A3", -7), (16, "I6", -10))
+  game =
+    after(rooms.all[number - 1].start(), placement(square, charge)) else panic("that was refused")
+  tab = open_on_phone(390, 844)
+  enter(tab, number)
+  rub(tab, charge)
+  before = figures(tab)
+  place(tab, square)
+  placed = figures(tab)
+  for thing in game.things {
+    for part in all_squares.filter(it => thing.area.overlaps(it.area())) {
+      tap_on(tab, part.name())
+      told = said(tab)
+      expect told.contains("{thing.kind.label} on {words.area_name(thing.area)} ")
+      expect told.contains(
+        if thing.charge == 0 { "has no charge" } else { "with {words.signed(thing.charge)}," }
+      )
+      expect figures(tab) == placed
+    }
+  }
+
+  tab.tap("Undo")
+  expect figures(tab) == before and tab.is_disabled("Undo")
+}
+
+test "a tapped thing's reach is marked on just the open squares that feel it, rug or floor" {
+  set_time_limit(300s)
+  number = each(4, 15)
+  floor = rooms.all[number - 1].floor
+  source = floor.things.first_where(thing => thing.charge != 0) else panic("nothing is charged")
+  covered = floor.things.map(thing => thing.area) + floor.furniture.map(piece => piece.area)
+  open = all_squares.filter(square => not covered.any(area => area.overlaps(square.area())))
+  felt = open.filter(square => {
+    (across, down) = ((square.x - source.area.x).abs(), (square.y - source.area.y).abs())
+    min(across, down) == 0 and across + down <= source.charge.abs()
+  })
+
+  tab = open_on_phone(390, 844)
+  enter(tab, number)
+  tap_on(tab, words.area_name(source.area))
+  expect marked(tab, open.map(it => it.name()).join(" ")) == felt.map(it => it.name()).join(" ")
+}
+
+test "a tapped reach outlasts a hint, but no tap on the room and no change to the game" {
+  set_time_limit(300s)
+  step = each("wall", "rub", "placement", "Undo", "Start over", "room")
+  tab = open_with_balloon_on_rug()
+  tap_on(tab, "G3")
+  tab.tap("Hint")
+  expect marked(tab, "G5") == "G5" and said(tab).starts_with("Hint:")
+  tap_on(tab, "G3")
+  expect marked(tab, "G5") == "G5" and said(tab).contains("G3")
+  match step {
+    "wall" => tap_on(tab, "E1", dy: -90.0)
+    "rub" => tab.tap("Rub on wool")
+    "placement" => tap_on(tab, "B1")
+    "room" => enter(tab, 1)
+    else => tab.tap(step)
+  }
+
+  expect marked(tab, "G5") == "" and not said(tab).contains("G3")
+}
+
+test "the reaches that the mouse and the preview show are marked on rugs too" {
+  set_time_limit(120s)
+  tab = open_party()
+  enter(tab, 3)
+  rub(tab, -1)
+  point_to(tab, "D3")
+  expect marked(tab, "A2 A3 A4") == "A3"
+  point_to(tab, "A2")
+  expect marked(tab, "A3 A4") == "A3"
+}
+
+test "a drop on a thing is refused, and so are Enter on one and a tap on furniture" {
+  set_time_limit(120s)
+  tab = open_with_balloon_on_rug()
+  placed = figures(tab)
+  for (square, refusal) in [("B3", "Something is on that square"), ("G3", "No sneaking closer!")] {
+    tab.finger_down(css("#cloths"), 60.0, 10.0)
+    drop_on(tab, square)
+    expect said(tab).starts_with(refusal) and marked(tab, "B2 G5") == ""
+  }
+
+  tab.press_in("Set the balloon on B3", "enter")
+  expect said(tab) == "Something is on that square already."
+  tap_on(tab, "H2")
+  expect said(tab).starts_with("No sneaking closer!") and figures(tab) == placed
+}
+
+test "a tap on your own balloon is a placement" {
+  set_time_limit(120s)
+  tab = open_on_phone(390, 844)
+  rub(tab, -7)
+  place(tab, "B3")
+  tap_on(tab, "B3")
+  expect score(tab)[1] == "2 par 1"
+}
+
+test "a tap on a thing does nothing during a reaction, or after a win" {
+  set_time_limit(120s)
+  (charge, ending) = each((-6, "Not enough yet."), (-8, "Mia's hair is standing on end!"))
+  tab = open_on_phone(390, 844)
+  rub(tab, charge)
+  tap_on(tab, "B3")
+  tap_on(tab, "H3")
+  expect said(tab) == "Crackle…"
+  settle(tab)
+  if charge == -8 { tap_on(tab, "H3") }
+  expect said(tab).starts_with(ending) and marked(tab, "H4") == ""
 }
