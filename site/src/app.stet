@@ -31,7 +31,7 @@ var is_choosing_room = false
 var is_reading_help = false
 
 live status = if play.playing is none {
-  words.status(play.room, play.attempt, play.notice)
+  words.status(play.room, play.attempt, play.notice, play.looked_at)
 } else {
   "Crackle…"
 }

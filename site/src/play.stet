@@ -7,7 +7,7 @@ import ./rules/grid { Square }
 import ./rules/hints { hint_for }
 import ./rules/progress { Progress }
 import ./rules/rooms { Room }
-import ./rules/things { total_charge }
+import ./rules/things { Thing, total_charge }
 import ./sound
 import ./words { Notice }
 
@@ -15,6 +15,10 @@ pub var room_index = 0
 pub var attempt = rooms.all[0].start()
 pub var playing: Replay? = none
 pub var notice: Notice? = none
+
+// The thing that was last tapped. Whatever changes the game puts this away.
+pub var looked_at: Thing? = none
+
 var history = History<Game>.new()
 
 live saved = storage.slot("progress", Progress())
@@ -39,6 +43,9 @@ pub live is_celebrating = @playing is none and @attempt.is_won()
 
 // Undo never brings back another room's game, whose win would be saved under this room's name.
 tested claim @attempt.floor == @room.floor and @attempt.goal == @room.goal
+
+// A reach is never drawn from where a thing used to be, or for a charge that it no longer has.
+tested claim if @looked_at is some(thing) { @shown.has(thing) }
 
 // The ledger agrees with the picture, even partway through a reaction.
 tested claim @charge_in_room
@@ -77,9 +84,11 @@ pub fn ask_for_hint() {
 fn catch_up() {
   @playing = none
   @notice = none
+  @looked_at = none
 }
 
 pub fn rub(cloth: Cloth, is_silent: Bool = false) {
+  @looked_at = none
   has_rubbed = @attempt.rub(cloth)
   if has_rubbed {
     @playing = none
@@ -91,8 +100,22 @@ pub fn rub(cloth: Cloth, is_silent: Bool = false) {
   @notice = if has_rubbed { none } else { :balloon_is_full }
 }
 
+// A tap or a click on the room. One on its wall has no square.
+pub fn tap(tapped: Square?) {
+  if @playing is not none or @attempt.is_won() { return }
+  @looked_at = none
+  square = tapped else return
+  if @attempt.thing_on(square) is some(thing) {
+    @looked_at = thing
+    @notice = none
+  } else {
+    place(square)
+  }
+}
+
 pub fn place(square: Square) {
   if @playing is not none { return }
+  @looked_at = none
   before = @attempt
   positions = @attempt.place(square) catch refusal {
     @notice = :refused(refusal)

@@ -29,7 +29,7 @@ pub fn describe_room(things: [Thing], furniture: [Furniture]) -> Text {
   (things.map(describe) + pieces).join("; ")
 }
 
-pub fn status(room: Room, game: Game, notice: Notice?) -> Text {
+pub fn status(room: Room, game: Game, notice: Notice?, looked_at: Thing?) -> Text {
   if game.is_won() { return "{room.guest}'s hair is standing on end!" }
   match notice {
     some(:refused(:off_the_rug)) => "No sneaking closer! The balloon has to go on a purple rug."
@@ -46,9 +46,17 @@ pub fn status(room: Room, game: Game, notice: Notice?) -> Text {
       placements = count.with_noun("placement", "placements")
       "Hint: the way I know goes differently. Undo {placements} and ask again."
     }
-    some(:refused(:already_won)) | none => next_step(game)
+    some(:refused(:already_won)) | none => looked_at.map(introduce) else next_step(game)
   }
 }
+
+fn introduce(thing: Thing) -> Text {
+  if thing.charge == 0 { return "The {describe(thing)} has no charge." }
+  article = if thing.kind.is_loose { "a" } else { "the" }
+  "That's {article} {describe(thing)}, which reaches {reach(thing.charge)}."
+}
+
+fn reach(charge: Int) -> Text { charge.abs().with_noun("square", "squares") }
 
 fn next_step(game: Game) -> Text {
   if game.balloon_square is not none {
@@ -59,11 +67,13 @@ fn next_step(game: Game) -> Text {
     return "Drag the yellow balloon back and forth on the wool or the plastic to charge it."
   }
 
-  reach = game.balloon_charge.abs().with_noun("square", "squares")
-  "A charge of {signed(game.balloon_charge)} reaches {reach}. Rub some more, or set the balloon on a purple rug."
+  "A charge of {signed(game.balloon_charge)} reaches {reach(game.balloon_charge)}. Rub some more, or set the balloon on a purple rug."
 }
 
 expect describe(Thing { kind: :cat, area: Area { x: 1, y: 4 } }) == "cat on B5"
 
 expect describe(Thing { kind: :ribbon, area: Area { x: 3, y: 2, height: 3 }, charge: -2 })
   == "ribbon on D3 to D5 with −2"
+
+expect introduce(Thing { kind: :cat, area: Area { x: 1, y: 4 }, charge: -1 })
+  == "That's the cat on B5 with −1, which reaches 1 square."

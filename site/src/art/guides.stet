@@ -1,5 +1,6 @@
 // Marks on the floor that help the player to plan.
 import browser
+import ../rules/floor { Floor }
 import ../rules/forces { force_on }
 import ../rules/grid { Area, Square, columns, rows }
 import ../rules/things { Thing }
@@ -8,7 +9,7 @@ import ./charges { charge_color, draw_badge }
 import ./layout { center_of, corner_of, size_of, square_size }
 
 // Tints each square on which `source` would be felt, more deeply where it's stronger.
-pub fn draw_reach(pen: Pen, source: Thing) {
+pub fn draw_reach(pen: Pen, source: Thing, floor: Floor) {
   for y in 0..rows {
     for x in 0..columns {
       area = Area { x, y }
@@ -16,11 +17,14 @@ pub fn draw_reach(pen: Pen, source: Thing) {
       strength = force.x.abs() + force.y.abs()
       if strength == 0 { continue }
       corner = corner_of(area)
+
+      // A smaller tile leaves the rug showing round it.
+      inset = if floor.has_rug_at(Square { x, y }) { 13.0 } else { 4.0 }
       at(pen, corner.x, corner.y, () => {
-        tile = square_size - 8.0
-        box(pen, 4.0, 4.0, tile, tile, "white", radius: 12.0)
+        tile = square_size - 2.0 * inset
+        box(pen, inset, inset, tile, tile, "white", radius: 12.0)
         pen.global_alpha = 0.15 + 0.025 * F64(strength)
-        box(pen, 4.0, 4.0, tile, tile, charge_color(source.charge), radius: 12.0)
+        box(pen, inset, inset, tile, tile, charge_color(source.charge), radius: 12.0)
       })
     }
   }

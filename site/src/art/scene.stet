@@ -4,13 +4,14 @@ import ../rules/things { Thing }
 import ./brush { Pen }
 import ./furnishings { draw_furniture }
 import ./guides { draw_reach }
-import ./scenery { draw_floor, draw_rug, draw_wall }
+import ./scenery { draw_floor, draw_ring, draw_rug, draw_wall }
 
 // Draws the parts of a room that never move, with the reach of `source` marked on the floor.
 pub fn draw_setting(pen: Pen, floor: Floor, room_index: Int, time: F64, source: Thing? = none) {
   draw_wall(pen, room_index, time)
   draw_floor(pen)
-  if source is some(thing) { draw_reach(pen, thing) }
   for rug in floor.rugs { draw_rug(pen, rug) }
+  if source is some(thing) { draw_reach(pen, thing, floor) }
+  for square in floor.rug_squares() { draw_ring(pen, square) }
   for piece in floor.furniture { draw_furniture(pen, piece, time) }
 }

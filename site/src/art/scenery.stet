@@ -1,7 +1,7 @@
 // The wall, the floor and the rugs.
 import browser
 import math { pi }
-import ../rules/grid { Area, column_name, columns, rows }
+import ../rules/grid { Area, Square, column_name, columns, rows }
 import ./brush { Pen, at, box, dot, ink, outline, paper, party_color, shape, stroke, write }
 import ./layout {
   Point, center_of, corner_of, floor_height, floor_width, margin, size_of, square_size, wall_height,
@@ -87,7 +87,6 @@ pub fn draw_floor(pen: Pen) {
   }
 }
 
-// Each square of a rug has a ring, to show that the balloon can go there.
 pub fn draw_rug(pen: Pen, rug: Area) {
   (corner, size) = (corner_of(rug), size_of(rug))
   at(pen, corner.x, corner.y, () => {
@@ -97,12 +96,11 @@ pub fn draw_rug(pen: Pen, rug: Area) {
     pen.set_line_dash([5.0, 6.0])
     outline(pen, color: "#e6d6ff", width: 1.5)
   })
+}
 
-  for y in rug.y..rug.y + rug.height {
-    for x in rug.x..rug.x + rug.width {
-      center = center_of(Area { x, y })
-      dot(pen, center.x, center.y, 15.0, "#7a52b3")
-      outline(pen, color: "#c5a9f0")
-    }
-  }
+// Each square of a rug has a ring, to show that the balloon can go there.
+pub fn draw_ring(pen: Pen, square: Square) {
+  center = center_of(square.area())
+  dot(pen, center.x, center.y, 15.0, "#7a52b3")
+  outline(pen, color: "#c5a9f0")
 }

@@ -72,6 +72,17 @@ pub fn Game.is_free(self, square: Square) -> Bool {
   @things.all(thing => not thing.area.overlaps(square.area()))
 }
 
+// The player's own balloon doesn't count, since it can be set down again where it is.
+pub fn Game.thing_on(self, square: Square) -> Thing? {
+  claim (result is none) == every thing in @things { not thing.area.covers(square) }
+  claim if result is some(thing) { @things.has(thing) and thing.area.covers(square) }
+
+  // So looking at a thing never takes the place of a placement.
+  claim if result is not none { not @can_place_at(square) }
+
+  @things.first_where(thing => thing.area.overlaps(square.area()))
+}
+
 pub fn Game.can_place_at(self, square: Square) -> Bool {
   spec is_on_rug = any rug in @floor.rugs { rug.covers(square) }
   spec is_taken = any thing in @things { thing.area.covers(square) }

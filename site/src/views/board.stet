@@ -24,8 +24,10 @@ live pointed: Square? = if @target is some(:square(square)) { square } else { no
 // The position that there would be if the balloon were set down on that square.
 live planned = plan(@pointed)
 
-// The reach that's shown is that of the thing that's pointed at, or else of the player's balloon.
-live inspected = thing_at(@target) else play.shown.first_where(it => it.kind == :own_balloon)
+// The reach that's shown is that of the thing that's pointed at, or else of the one that was
+// tapped, or else of the player's balloon.
+live inspected =
+  thing_at(@target) else play.looked_at else play.shown.first_where(it => it.kind == :own_balloon)
 
 fn plan(choice: Square?) -> List<Thing>? {
   square = try choice
@@ -105,10 +107,17 @@ pub fn show_next_reach() {
   @target = focused_spot().map(index => Target.square(play.room.floor.rug_squares()[index]))
 }
 
+fn tap(square: Square?) {
+  play.tap(square)
+
+  // What the keys or the focus picked out earlier would hide the tapped thing's reach.
+  if play.looked_at is not none { stop_aiming() }
+}
+
 pub view Board() {
   <div class="board" on.pointermove={aim(event)} on.pointerleave={stop_aiming()}>
-    // A click that misses the buttons is off the rug, and the player is told so.
-    <div role="presentation" on.click={if square_of(event) is some(square) { play.place(square) }}>
+    // This hears the clicks that miss the buttons.
+    <div role="presentation" on.click={tap(square_of(event))}>
       <canvas
         id="room"
         role="img"
@@ -120,6 +129,7 @@ pub view Board() {
   </div>
 }
 
+// A press of Enter has no count of clicks, and is always a placement.
 view Spot(square: Square) {
   corner = corner_of(square.area())
 
@@ -131,6 +141,6 @@ view Spot(square: Square) {
     style.width="{100.0 * square_size / layout.width}%"
     on.focus={@target = :square(square)}
     on.blur={stop_aiming()}
-    on.click={play.place(square)}
+    on.click={if event.click_count == 0 { play.place(square) } else { tap(square) }}
   ></button>
 }

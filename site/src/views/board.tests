@@ -210,11 +210,12 @@ test "a tapped reach outlasts a hint, but no tap on the room and no change to th
   set_time_limit(300s)
   step = each("wall", "rub", "placement", "Undo", "Start over", "room")
   tab = open_with_balloon_on_rug()
-  tap_on(tab, "G3")
+  rub(tab, -5)
+  tap_on(tab, "F1")
   tab.tap("Hint")
-  expect marked(tab, "G5") == "G5" and said(tab).starts_with("Hint:")
-  tap_on(tab, "G3")
-  expect marked(tab, "G5") == "G5" and said(tab).contains("G3")
+  expect marked(tab, "F3") == "F3" and said(tab).starts_with("Hint:")
+  tap_on(tab, "F1")
+  expect marked(tab, "F3") == "F3" and said(tab).contains("F1")
   match step {
     "wall" => tap_on(tab, "E1", dy: -90.0)
     "rub" => tab.tap("Rub on wool")
@@ -223,7 +224,7 @@ test "a tapped reach outlasts a hint, but no tap on the room and no change to th
     else => tab.tap(step)
   }
 
-  expect marked(tab, "G5") == "" and not said(tab).contains("G3")
+  expect marked(tab, "F3") == "" and not said(tab).contains("F1")
 }
 
 test "the reaches that the mouse and the preview show are marked on rugs too" {
@@ -241,10 +242,10 @@ test "a drop on a thing is refused, and so are Enter on one and a tap on furnitu
   set_time_limit(120s)
   tab = open_with_balloon_on_rug()
   placed = figures(tab)
-  for (square, refusal) in [("B3", "Something is on that square"), ("G3", "No sneaking closer!")] {
+  for (square, refusal) in [("B3", "Something is on that square"), ("F1", "No sneaking closer!")] {
     tab.finger_down(css("#cloths"), 60.0, 10.0)
     drop_on(tab, square)
-    expect said(tab).starts_with(refusal) and marked(tab, "B2 G5") == ""
+    expect said(tab).starts_with(refusal) and marked(tab, "B2 F3") == ""
   }
 
   tab.press_in("Set the balloon on B3", "enter")
@@ -273,4 +274,20 @@ test "a tap on a thing does nothing during a reaction, or after a win" {
   settle(tab)
   if charge == -8 { tap_on(tab, "H3") }
   expect said(tab).starts_with(ending) and marked(tab, "H4") == ""
+}
+
+test "a clicked reach stays once the mouse has gone, and gives way to a preview for a while" {
+  set_time_limit(120s)
+  tab = open_party()
+  enter(tab, 11)
+  rub(tab, -7)
+  place(tab, "A3")
+  place(tab, "B3")
+  expect said(tab) == "That's a stray balloon on B3 with +1, which reaches 1 square."
+  point_to(tab, "A1")
+  expect marked(tab, "B2 C3") == ""
+  tab.hover("Hint")
+  expect marked(tab, "B1 B2 C3") == "B2 C3"
+  tab.press("left")
+  expect marked(tab, "B2 C3") == ""
 }

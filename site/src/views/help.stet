@@ -27,7 +27,7 @@ pub view Help(on.close) {
       </Rule>
       <Rule title="Reach">
         "A charge of 5 reaches 5 squares, through anything, and weakens as it goes. "
-        "Point at a thing to see its reach."
+        "Tap a thing, or point at it, to see its reach."
       </Rule>
       <Rule title="Touch">
         "Things that are side by side split their charge as evenly as whole units allow. "
