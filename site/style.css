@@ -203,3 +203,37 @@ dialog h2 { margin: 0; font-size: 1.4rem; font-weight: 700; }
   #cloths { max-width: 280px; margin-inline: auto; }
   #status { margin-top: 8px; font-size: 0.9rem; }
 }
+
+/* On a phone that's on its side, the room and its message have the whole height, and stay put while
+   the column beside them scrolls. */
+@media (orientation: landscape) and (max-width: 1000px) and (max-height: 500px) {
+  .party {
+    --board: calc((100svh - 60px) * 784 / 636);
+    display: grid;
+    grid-template: "stage header" auto "stage goal" auto "stage controls" 1fr / minmax(0, var(--board)) minmax(284px, 1fr);
+    gap: 0 10px;
+    max-width: calc(var(--board) + 460px);
+    padding: 0 8px;
+  }
+
+  .party > header { grid-area: header; height: 44px; }
+  .party > header .wide-only { display: none; }
+  h1 { font-size: 1rem; }
+  main { display: contents; }
+  .stage { position: sticky; top: 0; align-self: start; padding-top: 8px; }
+  #room { border-radius: 12px; }
+  #status { min-height: 0; margin-top: 6px; font-size: 0.875rem; line-height: 1.3; }
+  .panel { padding: 6px 8px; border-radius: 12px; }
+  .panel h2 { font-size: 1rem; }
+  .panel :is(dt, small), .goal hgroup p, .tip { font-size: 0.8rem; line-height: 1.25; }
+  .goal { grid-template: "name name" "portrait score" "tip tip" / 44px 1fr; gap: 2px 12px; }
+  .goal hgroup { display: flex; flex-direction: row; align-items: baseline; gap: 8px; }
+  #portrait { border-radius: 8px; }
+  .score { flex-direction: row; gap: 20px; }
+  .score dd { font-size: 1.15rem; }
+  .controls { gap: 6px; padding-block: 6px; }
+  .controls button { font-size: 0.875rem; }
+  #cloths { max-width: 72svh; margin: 0 auto 6px; }
+  .victory { gap: 4px; }
+  .victory .stars { font-size: 1.75rem; }
+}
