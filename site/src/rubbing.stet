@@ -41,6 +41,10 @@ fn Stroke.charge(self) -> Charge {
 // Returns the rubs to give a balloon that has this charge. A rub is taken back by one on the other
 // cloth, so the ledger accounts for that too.
 pub fn Stroke.move_to(edit self, point: Point, charge: Charge) -> List<Cloth> {
+  claim if cloth_under(@at) is none {
+    charge + result.sum(cloth => cloth.gives) == @stretch.charge_at_turn
+  }
+
   // A key or a button has changed the charge, and that isn't the stroke's to take back.
   if charge != @charge() {
     @stretch = Stretch(@at, charge)
@@ -61,11 +65,15 @@ pub fn Stroke.move_to(edit self, point: Point, charge: Charge) -> List<Cloth> {
 }
 
 fn rubs_between(from: Int, to: Int) -> List<Cloth> {
+  claim result.sum(cloth => cloth.gives) == to - from
+
   List.filled((to - from).abs(), if to < from { Cloth.wool } else { Cloth.plastic })
 }
 
 // Returns the rubs that this move completes. The count starts over on leaving a cloth.
 fn Stroke.rub_toward(edit self, point: Point) -> List<Cloth> {
+  claim if cloth_under(@at) is none { result.is_empty() }
+
   distance = (point - @at).length()
   is_same_cloth = cloth_under(point) == cloth_under(@at)
   @toward_next_rub = if is_same_cloth { @toward_next_rub + distance } else { 0.0 }
