@@ -1,6 +1,6 @@
 import test_tabs { BrowserTab, css, wait }
 import ./helpers {
-  balloon_charge, color_on, contents, enter, open_party, place, rub, said, score, settle,
+  balloon_charge, color_on, contents, enter, open_party, place, point_to, rub, said, score, settle,
 }
 
 with test_tabs
@@ -57,7 +57,9 @@ test "a placement that can't do anything is explained, and isn't counted" {
   expect said(tab).starts_with("The balloon can't hold more than 12.")
   place(tab, "B2")
   expect said(tab).ends_with("Try another square, or another charge.")
-  tab.click(css("#room"))
+  point_to(tab, "D3")
+  tab.pointer_down()
+  tab.pointer_up()
   expect said(tab).starts_with("No sneaking closer!")
   expect score(tab) == ["0 goal 2", "0 par 1"]
 }
