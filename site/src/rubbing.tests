@@ -205,3 +205,11 @@ test "rubbing in circles turns at least once in each half circle" (stop: Degrees
   hand.slide(hand.stroke.at + toward(stop + 90) * 400.0, moves: 200)
   expect shown <= -7 and shown <= hand.charge() <= shown + 2
 }
+
+test "a hand that falters just after the turn hasn't gone back to it" {
+  var hand = Hand(Point { x: 145.0, y: 60.0 })
+  for x in [23.0, 145.0, 23.0, 145.0] { hand.slide(Point { x, y: 60.0 }) }
+  expect hand.charge() == -8
+  for x in [136.0, 137.0, 100.0, -50.0] { hand.slide(Point { x, y: 60.0 }) }
+  expect hand.charge() == -8
+}
