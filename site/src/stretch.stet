@@ -33,8 +33,8 @@ pub fn Stretch.move_to(edit self, point: Point) {
   @tip = point
 }
 
-// Notes the charge that a move ended with. One that leads away from the tip may be the start of a
-// turn, so it's left out.
+// Notes the charge that a move ended with, if it came to the tip or nearly. Any other move may be
+// the start of a turn, so it's left out.
 pub fn Stretch.note(edit self, from: Point, to: Point, charge: Charge) {
-  if (to - @tip).length() < (from - @tip).length() { @charge_at_tip = charge }
+  if (to - @tip).length() < min((from - @tip).length(), wobble / 2.0) { @charge_at_tip = charge }
 }
