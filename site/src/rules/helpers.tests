@@ -1,4 +1,7 @@
-import ./grid { Area, rows }
+import ./grid { Area, Square, rows }
+import ./pieces { Piece }
+import ./plan { Plan }
+import ./rooms { placement }
 import ./things { Charge, Kind, Thing }
 
 pub fn put(kind: Kind, x: Int, y: Int, charge: Charge = 0) -> Thing {
@@ -29,4 +32,17 @@ pub fn crowded_corner(crowd: Crowd) -> List<Thing> {
   }
 
   things
+}
+
+pub fn square(name: Str) -> Square { placement(name, 0).square }
+
+pub fn piece(shape: pieces.Shape, name: Str, charge: Charge = 0) -> Piece {
+  Piece { shape, x: square(name).x, y: square(name).y, charge }
+}
+
+// Puts the pieces down in this order, and leaves out any that's refused.
+pub fn plan_with(chosen: [Piece]) -> Plan {
+  var built = Plan()
+  for next in chosen { _ = built.add(next) catch _ { continue } }
+  built
 }
