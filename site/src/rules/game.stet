@@ -1,4 +1,5 @@
 // One attempt at a room. The player can do two things: rub the balloon, and set it down.
+import json { Json }
 import ./floor { Floor }
 import ./grid { Square }
 import ./motion { is_tidy }
@@ -13,6 +14,7 @@ pub table Cloth | label: Str | gives: Int {
 }
 
 pub data Placement { square: Square, charge: Charge }
+pub Placement is Json
 
 pub type Refusal = already_won | off_the_rug | taken | nothing_stirs
 

@@ -1,4 +1,7 @@
+import ./design { Design }
+import ./game { Game, Placement }
 import ./grid { Area, Square, rows }
+import ./hints { after }
 import ./pieces { Piece }
 import ./plan { Plan }
 import ./rooms { placement }
@@ -45,4 +48,28 @@ pub fn plan_with(chosen: [Piece]) -> Plan {
   var built = Plan()
   for next in chosen { _ = built.add(next) catch _ { continue } }
   built
+}
+
+pub fn design_with(chosen: [Piece]) -> Design {
+  var built = Design()
+  for next in chosen { _ = built.apply(:add(next)) catch _ { continue } }
+  built
+}
+
+pub fn played(made: Design, way: [Placement]) -> Game {
+  var attempt = made.room().start()
+  for move in way { attempt = after(attempt, move) else panic("a placement was refused") }
+  attempt
+}
+
+pub fn won(take made: Design, way: [Placement]) -> Design {
+  attempt = played(made, way)
+  if not attempt.is_won() { panic("that doesn't win") }
+  made.record_win(attempt)
+  made
+}
+
+// The ticket's first room, as a draft.
+pub fn first_spark() -> Design {
+  design_with([piece(:rug, "B3"), piece(:scrap, "E3"), piece(:guest, "H3")])
 }

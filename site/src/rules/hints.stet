@@ -25,7 +25,8 @@ pub fn hint_for(game: Game, solution: [Placement]) -> Hint? {
   none
 }
 
-fn wins(game: Game, way: [Placement]) -> Bool {
+// Whether each placement is accepted, and the game is won by the last of them.
+pub fn wins(game: Game, way: [Placement]) -> Bool {
   move = way.first() else return game.is_won()
   after(game, move) is some(next) and wins(next, way[1..])
 }

@@ -4,7 +4,8 @@ import ./game { Game, Placement }
 import ./grid { Square }
 import ./things { Charge }
 
-// The guest's hair stands up at `goal` units of charge. `solution` is one of the shortest.
+// The guest's hair stands up at `goal` units of charge. In the sixteen rooms, `solution` is one of
+// the shortest. In one that a player made, it's their best win, and a draft has none.
 pub data Room {
   name: Text,
   guest: Text,
@@ -15,6 +16,7 @@ pub data Room {
 }
 
 pub fn Room.par(self) -> Int { @solution.size }
+pub fn Room.is_draft(self) -> Bool { @solution.is_empty() }
 
 pub fn Room.start(self) -> Game {
   claim result.floor == @floor and result.goal == @goal and result.placements.is_empty()

@@ -1,0 +1,142 @@
+// A room that a player has made. It's a draft until they've won it.
+import json { Json }
+import ./game { Game, Placement }
+import ./grid { Square }
+import ./hints { wins }
+import ./pieces { Piece }
+import ./plan { Plan, count_of, plan_of }
+import ./rooms { Room }
+import ./things { max_charge }
+
+pub const max_name_length = 24
+pub const max_par = 10
+
+pub type Name = Text where 1 <= it.char_count() <= max_name_length and not it.is_blank()
+pub type Goal = Int where 1 <= it <= max_charge
+
+// A reader checks the claim by playing the solution, so no link or saved room can get round it.
+pub type Design {
+  pub readonly name: Name,
+  pub readonly guest: Name,
+  pub readonly goal: Goal,
+  pub readonly plan: Plan,
+  pub readonly solution: List<Placement> = [],
+}
+  // Every finished room can be won in its par.
+  claim @solution.is_empty() or (@solution.size <= max_par and is_won_by(@solution, @plan, @goal))
+
+pub Design is Json
+
+fn is_won_by(way: [Placement], plan: Plan, goal: Int) -> Bool {
+  wins(Room { name: "", guest: "", goal, tip: "", floor: plan.floor(), solution: [] }.start(), way)
+}
+
+pub fn Design.new() -> Design {
+  claim result.is_draft() and result.plan.pieces.is_empty()
+
+  Design { name: "My room", guest: "My friend", goal: 2, plan: Plan() }
+}
+
+pub fn copy_of(room: Room) -> Design {
+  claim result.is_draft()
+
+  Design { name: room.name, guest: room.guest, goal: room.goal, plan: plan_of(room.floor) }
+}
+
+pub fn Design.is_draft(self) -> Bool { @solution.is_empty() }
+
+pub fn Design.as_draft(self) -> Design { Design { ..self, solution: [] } }
+
+pub fn Design.room(self) -> Room {
+  claim result.name == @name and result.guest == @guest and result.goal == @goal
+  claim result.floor == @plan.floor() and result.solution == @solution
+  claim result.is_draft() or wins(result.start(), result.solution)
+
+  tip = if @is_draft() {
+    "Win it in {max_par} placements or fewer to finish it. Then you can send it."
+  } else {
+    "Make {@guest}'s hair stand up!"
+  }
+
+  Room { name: @name, guest: @guest, goal: @goal, tip, floor: @plan.floor(), solution: @solution }
+}
+
+pub type Need = guest | rug | guest_and_rug
+
+// What it has to have before it can be tried.
+pub fn Design.need(self) -> Need? {
+  match (count_of(:guest, @plan.pieces), count_of(:rug, @plan.pieces)) {
+    (0, 0) => :guest_and_rug
+    (0, _) => :guest
+    (_, 0) => :rug
+    else => none
+  }
+}
+
+pub type Edit =
+  | add(Piece)
+  | move(from: Square, to: Square)
+  | remove(Piece)
+  | set_goal(Goal)
+  | name_room(Name)
+  | name_guest(Name)
+
+pub fn Design.apply(edit self, change: Edit) {
+  claim if fails { identical(self, old self) }
+  claim @solution == if @plan == old @plan and @goal == old @goal { old @solution } else { [] }
+  claim if change is :name_room(_) | :name_guest(_) { @solution == old @solution }
+
+  var plan = @plan, goal = @goal
+  match change {
+    :add(piece) => plan.add(piece)
+    :move(from, to) => plan.move(from, to)
+    :remove(piece) => plan.remove(piece)
+    :set_goal(chosen) => goal = chosen
+    :name_room(name) => @name = name
+    :name_guest(name) => @guest = name
+  }
+
+  if plan != @plan or goal != @goal { self = Design { ..self, plan, goal, solution: [] } }
+}
+
+// Goes back to an earlier version, for Undo. A better win on the same floor and goal is kept.
+pub fn Design.go_back_to(edit self, earlier: Design) {
+  claim @as_draft() == earlier.as_draft()
+  claim earlier.is_draft() or (not @is_draft() and @solution.size <= earlier.solution.size)
+  claim if old @plan == earlier.plan and old @goal == earlier.goal and not old @is_draft() {
+    not @is_draft() and @solution.size <= old @solution.size
+  }
+
+  is_better = not @is_draft() and earlier.is_improved_by(@solution)
+  if is_better and @plan == earlier.plan and @goal == earlier.goal {
+    @name = earlier.name
+    @guest = earlier.guest
+  } else {
+    self = earlier
+  }
+}
+
+fn Design.is_improved_by(self, way: [Placement]) -> Bool {
+  @is_draft() or way.size < @solution.size
+}
+
+pub fn Design.is_played_in(self, game: Game) -> Bool {
+  game.floor == @plan.floor() and game.goal == @goal
+}
+
+// Another tab may have changed the room since this game began, and then the win doesn't count.
+pub fn Design.record_win(edit self, game: Game) {
+  proved require game.is_won()
+
+  spec counts = old @is_played_in(game) and game.placements.size <= max_par
+  spec is_fewest = old @is_draft() or game.placements.size < old @solution.size
+  claim @solution == if counts and is_fewest { game.placements } else { old @solution }
+
+  // Playing never changes what was built.
+  claim @as_draft() == old @as_draft()
+
+  way = game.placements
+  if not @is_played_in(game) or way.size > max_par or not @is_improved_by(way) { return }
+  if not is_won_by(way, @plan, @goal) { panic("a win can't be played again") }
+  @solution = way
+}

@@ -1,0 +1,129 @@
+import ./helpers { design_with, first_spark, piece, played, square, won }
+import ./hints { after, every_placement, hint_for }
+import ./rooms { placement }
+
+const in_one: List<Placement> = [placement("B3", -12)]
+
+fn charges(game: Game) -> List<(Text, Int)> {
+  game.position().map(it => (Square { x: it.area.x, y: it.area.y }.name(), Int(it.charge)))
+}
+
+test "a win finishes a draft, and leaves what was built as it was" {
+  draft = first_spark()
+  expect draft.is_draft() and charges(played(draft, in_one)) == [("G3", -3), ("H3", -3), ("B3", -6)]
+  room = won(draft, in_one).room()
+  expect room.par() == 1 and room.floor == draft.room().floor
+  expect hint_for(room.start(), room.solution) == :place(placement("B3", -12))
+}
+
+test "only a real change to the floor or the goal makes it a draft again" {
+  for (change, is_draft) in [
+    (Edit.name_room("Other"), false),
+    (Edit.name_guest("Sam"), false),
+    (Edit.set_goal(2), false),
+    (Edit.move(square("E3"), square("E3")), false),
+    (Edit.set_goal(3), true),
+    (Edit.set_goal(1), true),
+    (Edit.move(square("E3"), square("D3")), true),
+    (Edit.add(piece(:present, "A6")), true),
+    (Edit.remove(piece(:scrap, "E3")), true),
+  ] {
+    finished = won(first_spark(), in_one)
+    var made = copy finished
+    made.apply(change)
+    expect made.is_draft() == is_draft
+    made.go_back_to(finished)
+    expect made == finished
+  }
+}
+
+test "undoing a renaming doesn't undo a win that came after it" {
+  var made = first_spark()
+  made.apply(:name_room("Other"))
+  made = won(made, in_one)
+  made.go_back_to(first_spark())
+  expect made == won(first_spark(), in_one)
+}
+
+test "a copy is a draft, and its par is its maker's fewest placements" {
+  in_two: List<Placement> = [placement("A2", -8), placement("F1", -12)]
+  in_three: List<Placement> = [placement("A2", -12), in_two[0], in_two[1]]
+  var made = copy_of(rooms.all[5])
+  expect made.is_draft()
+  for (way, par) in [(in_three, 3), (in_two, 2), (in_three, 2)] {
+    made = won(made, way)
+    expect made.room().par() == par
+  }
+}
+
+// Until the last placement, the scrap comes and goes without getting as far as the guest.
+fn long_way(count: Int) -> List<Placement> {
+  List.filled_by(count - 1, i => placement("B3", if (count - i) % 2 == 0 { 6 } else { -6 }))
+    + in_one
+}
+
+test "a win in ten finishes a room, and one in eleven doesn't" {
+  expect won(first_spark(), long_way(10)).room().par() == 10
+  expect won(first_spark(), long_way(11)).is_draft()
+}
+
+test "a win on an earlier floor doesn't finish the room, though it would still work" {
+  game = played(first_spark(), in_one)
+  var made = first_spark()
+  made.apply(:add(piece(:present, "A6")))
+  if game.is_won() { made.record_win(game) }
+  expect game.is_won() and made.is_draft()
+}
+
+test "two scraps side by side are two things" {
+  made =
+    design_with([piece(:rug, "B3"), piece(:scrap, "D3"), piece(:scrap, "E3"), piece(:guest, "H3")])
+  expect charges(played(made, in_one)) == [("D3", -4), ("G3", -2), ("H3", -2), ("B3", -4)]
+}
+
+test "things that begin touching share at the first placement, in reading order" {
+  made = design_with([
+    piece(:guest, "F3"),
+    piece(:balloon, "E3", charge: 5),
+    piece(:cat, "D3"),
+    piece(:rug, "I6"),
+  ])
+  expect charges(played(made, [])) == [("D3", 0), ("E3", 5), ("F3", 0)]
+  game = played(made, [placement("I6", 0)])
+  expect charges(game) == [("D3", 2), ("E3", 2), ("F3", 1), ("I6", 0)] and not game.is_won()
+}
+
+test "a room needs a guest and a rug" {
+  expect Design().need() == :guest_and_rug and first_spark().need() is none
+  expect design_with([piece(:rug, "A1")]).need() == :guest
+  expect design_with([piece(:guest, "A1")]).need() == :rug
+}
+
+test "a name has 1 to 24 characters, however many bytes they take" {
+  expect ["x", "é".repeat(24), "🎈".repeat(24)].all(name => Name.of(name) is not none)
+  expect ["", "  ", "x".repeat(25)].all(name => Name.of(name) is none)
+}
+
+test "any win in any room finishes it, and then the hints lead along that win" (
+  chosen: List<Piece>,
+  picks: List<u16>,
+) {
+  var made = design_with(first_spark().plan.pieces + chosen)
+  var game = made.room().start()
+  moves = every_placement(game)
+  for pick in picks[..min(picks.size, max_par - 1)] {
+    game = after(game, moves[Int(pick) % moves.size]) else continue
+  }
+
+  if hint_for(game, []) is some(:place(last)) {
+    game = after(game, last) else panic("it was refused")
+  }
+
+  if not game.is_won() { return }
+  made.record_win(game)
+  room = made.room()
+  expect room.par() == game.placements.size
+  for count, move in game.placements {
+    expect hint_for(played(made, game.placements[..count]), room.solution) == :place(move)
+  }
+}
