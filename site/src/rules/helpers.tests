@@ -1,3 +1,4 @@
+import codec
 import ./design { Design }
 import ./game { Game, Placement }
 import ./grid { Area, Square, rows }
@@ -72,4 +73,17 @@ pub fn won(take made: Design, way: [Placement]) -> Design {
 // The ticket's first room, as a draft.
 pub fn first_spark() -> Design {
   design_with([piece(:rug, "B3"), piece(:scrap, "E3"), piece(:guest, "H3")])
+}
+
+// What a link to that room holds, once it has been won.
+pub const first_spark_json = `{"name":"First Spark","guest":"Sam","goal":2,"plan":{"pieces":[`
+  + `{"shape":"rug","x":1,"y":2,"charge":0},{"shape":"scrap","x":4,"y":2,"charge":0},`
+  + `{"shape":"guest","x":7,"y":2,"charge":0}]},"solution":[{"square":{"x":1,"y":2},"charge":-12}]}`
+
+pub fn fragment_holding(text: Str) -> Text { "room={codec.base64_url(text)}" }
+
+// The same with one part of its text replaced.
+pub fn tampered(from: Str, to: Str) -> Text {
+  if not first_spark_json.contains(from) { panic("there's nothing to replace") }
+  fragment_holding(first_spark_json.replace(from, to))
 }

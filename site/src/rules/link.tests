@@ -1,0 +1,100 @@
+import ./design { Name, copy_of }
+import ./helpers { first_spark, first_spark_json, fragment_holding, tampered, won }
+import ./rooms { placement }
+
+// Links that have been sent can't be changed, so this format has to stay readable.
+test "a link holds the names, the goal, the floor and the maker's win" {
+  var made = won(first_spark(), [placement("B3", -12)])
+  made.apply(:name_room("First Spark"))
+  made.apply(:name_guest("Sam"))
+  expect to_fragment(made) == fragment_holding(first_spark_json)
+  expect from_fragment(fragment_holding(first_spark_json)) == made
+}
+
+test "any names come through, in a copy of any room" (name: Name, guest_name: Name, number: u8) {
+  room = rooms.all[Int(number) % rooms.all.size]
+  var made = won(copy_of(room), room.solution)
+  made.apply(:name_room(name))
+  made.apply(:name_guest(guest_name))
+  expect from_fragment(to_fragment(made)) == made
+}
+
+test "a link that's cut off anywhere is damaged" {
+  whole = fragment_holding(first_spark_json)
+  for size in 0..whole.size { expect from_fragment(whole[..size]) is none }
+}
+
+const rug = `{"shape":"rug","x":1,"y":2,"charge":0}`
+const guest = `{"shape":"guest","x":7,"y":2,"charge":0}`
+const win = `{"square":{"x":1,"y":2},"charge":-12}`
+
+// The pieces go after the others, and out of the scrap's way.
+fn with_more(pieces: Str) -> Text { tampered(guest, "{guest},{pieces}") }
+
+fn with_many(shape: Str, count: Int) -> Text {
+  pieces =
+    List.filled_by(count, i => json.fill(`{"shape":?,"x":?,"y":?}`, shape, 2 + i % 7, 4 + i / 7))
+  with_more(pieces.join(","))
+}
+
+fn won_in(count: Int) -> Text {
+  misses = List.filled_by(
+    count - 1,
+    i => win.replace("-12", if (count - i) % 2 == 0 { "6" } else { "-6" }),
+  )
+  tampered(win, (misses + [win]).join(","))
+}
+
+test "a link is accepted right up to each limit" {
+  for fragment in [
+    with_many("cat", 10),
+    with_many("rug", 11),
+    with_many("present", 14),
+    won_in(10),
+    with_more(`{"shape":"balloon","x":0,"y":5,"charge":12}`),
+    with_more(`{"shape":"ribbon_3_across","x":6,"y":5}`),
+    tampered("Sam", "é".repeat(24)),
+    tampered(`"goal":2`, `"goal":3`),
+  ] {
+    expect from_fragment(fragment) is not none
+  }
+}
+
+test "a well-formed link that breaks a rule is damaged" {
+  for fragment in [
+    with_many("cat", 11),
+    with_many("rug", 12),
+    with_many("guest", 1),
+    with_more(`{"shape":"balloon","x":0,"y":5,"charge":13}`),
+    with_more(`{"shape":"cat","x":0,"y":5,"charge":1}`),
+    with_more(`{"shape":"own_balloon","x":0,"y":5}`),
+    with_more(`{"shape":"ribbon_3_across","x":7,"y":5}`),
+    with_more(`{"shape":"cat","x":-1,"y":5}`),
+    with_more(`{"shape":"sofa_2","x":0,"y":5},{"shape":"balloon","x":1,"y":5}`),
+    with_more(`{"shape":"cat","x":0,"y":0}`),
+    tampered(`"x":4`, `"x":7`),
+    tampered(rug, "{rug},{rug}"),
+    tampered(",{guest}", ""),
+    tampered("Sam", ""),
+    tampered("First Spark", "x".repeat(25)),
+    tampered(`"goal":2`, `"goal":0`),
+    tampered(`"goal":2`, `"goal":13`),
+  ] {
+    expect from_fragment(fragment) is none
+  }
+}
+
+test "a link whose placements don't win on just the last one is damaged" {
+  for fragment in [
+    tampered(`"goal":2`, `"goal":12`),
+    tampered(win, ""),
+    tampered(win, "{win},{win}"),
+    won_in(11),
+    tampered("-12", "-4"),
+    tampered("-12", "-13"),
+    tampered(win, win.replace(`"x":1`, `"x":0`)),
+    tampered(win, "{win.replace("-12", "0")},{win}"),
+  ] {
+    expect from_fragment(fragment) is none
+  }
+}
