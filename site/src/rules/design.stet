@@ -14,7 +14,6 @@ pub const max_par = 10
 pub type Name = Text where 1 <= it.char_count() <= max_name_length and not it.is_blank()
 pub type Goal = Int where 1 <= it <= max_charge
 
-// A reader checks the claim by playing the solution, so no link or saved room can get round it.
 pub type Design {
   pub readonly name: Name,
   pub readonly guest: Name,
@@ -24,6 +23,22 @@ pub type Design {
 }
   // Every finished room can be won in its par.
   claim @solution.is_empty() or (@solution.size <= max_par and is_won_by(@solution, @plan, @goal))
+
+// A Design as it's written in a link or in storage, where anyone could have tampered with it.
+pub data Unchecked { name: Name, guest: Name, goal: Goal, plan: Plan, solution: List<Placement> }
+
+pub Design is StandIn {
+  fn stand_in(self) -> Unchecked {
+    Unchecked { name: @name, guest: @guest, goal: @goal, plan: @plan, solution: @solution }
+  }
+
+  fn from_stand_in(take written: Unchecked) -> Design? {
+    Unchecked { name, guest, goal, plan, solution } = take written
+    if solution.size > max_par { return none }
+    if not solution.is_empty() and not is_won_by(solution, plan, goal) { return none }
+    Design { name, guest, goal, plan, solution }
+  }
+}
 
 pub Design is Json
 

@@ -87,11 +87,24 @@ pub fn Plan.floor(self) -> Floor {
   // The game's claims about collisions hold for any floor that begins tidy.
   claim is_tidy(result.things, result.furniture)
 
-  Floor {
-    things: @pieces.filter_map(piece => piece.thing()),
-    furniture: @pieces.filter_map(piece => piece.furniture()),
-    rugs: @pieces.filter(piece => piece.shape == :rug).map(piece => piece.area()),
+  var floor = Floor {}
+  for i, piece in @pieces {
+    invariant is_tidy(floor.things, floor.furniture)
+    invariant every later in i..@pieces.size {
+      floor.things.all(it => not it.area.overlaps(@pieces[later].area()))
+        and floor.furniture.all(it => not it.area.overlaps(@pieces[later].area()))
+    }
+
+    if piece.thing() is some(thing) {
+      floor.things.push(thing)
+    } else if piece.furniture() is some(furniture) {
+      floor.furniture.push(furniture)
+    } else {
+      floor.rugs.push(piece.area())
+    }
   }
+
+  floor
 }
 
 // It panics on a floor that a player couldn't have built, which no room has.
