@@ -61,6 +61,7 @@ button.ghost { background: none; }
 button:not(.spot):enabled:hover { background: #5f4282; }
 button.primary { background: var(--gold); color: var(--night); }
 button.primary:enabled:hover { background: #ffe07d; }
+button[aria-pressed="true"] { box-shadow: 0 0 0 2px var(--gold); }
 
 canvas { display: block; width: 100%; }
 
@@ -173,7 +174,14 @@ dialog h2 { margin: 0; font-size: 1.4rem; font-weight: 700; }
 .rules > div { padding: 12px; border-radius: 12px; background: var(--raised); }
 .rules p { margin: 4px 0 0; }
 
-.rooms { width: min(1040px, 100vw - 24px); max-width: none; }
+/* It hangs from the top, so that the tabs stay put as lists of different lengths are shown. */
+.rooms { width: min(1040px, 100vw - 24px); max-width: none; margin-top: max(16px, 50dvh - 390px); }
+.rooms .toolbar { display: flex; flex-wrap: wrap; justify-content: space-between; gap: 8px 24px; }
+.rooms [role="tab"] { border-radius: 0; background: none; color: var(--lilac); }
+.rooms [role="tab"][aria-selected="true"] { border-bottom-color: var(--gold); color: var(--gold); }
+.rooms .toolbar .buttons button { min-height: 42px; padding-inline: 12px; }
+.rooms .prompt { color: var(--gold); font-weight: 700; text-align: center; }
+.rooms .empty { color: var(--lilac); }
 
 .rooms ol {
   display: grid;
@@ -184,10 +192,11 @@ dialog h2 { margin: 0; font-size: 1.4rem; font-weight: 700; }
 }
 
 .rooms li { margin: 0; }
-.rooms li button { flex-direction: column; gap: 6px; width: 100%; height: 100%; padding: 6px 6px 10px; }
+.room-card { flex-direction: column; gap: 6px; width: 100%; height: 100%; padding: 6px 6px 10px; }
 .rooms [aria-current="true"] { box-shadow: 0 0 0 2px var(--gold); }
 .rooms canvas { aspect-ratio: 784 / 636; border-radius: 8px; }
-.rooms .name { font-size: 0.75rem; white-space: normal; }
+.rooms .name { font-size: 0.75rem; white-space: normal; overflow-wrap: anywhere; }
+.rooms .par { color: var(--gold); font-size: 0.875rem; }
 
 @media (max-width: 800px) {
   .party { max-width: 620px; padding: 0 10px 16px; }

@@ -10,7 +10,8 @@ import ./sound
 import ./views/board { Board }
 import ./views/help { Help }
 import ./views/panels { Actions, Goal, Ledger }
-import ./views/results { RoomList, Victory }
+import ./views/results { Victory }
+import ./views/room_list { RoomList }
 import ./views/rub_pad { RubPad }
 import ./words
 
@@ -18,8 +19,8 @@ import ./words
 // `record_win` makes each of its callers prove that the game is won.
 claim before play.record_win(_, _) { Game.place returned _ }
 
-// There's no other way to save one, or to begin a game.
-claim never uses Storage.set except [play.record_win, sound.toggle]
+// There's no other way to save one, or to begin a game. The shelf's rooms are kept apart, as files.
+claim never uses Storage.set except [play.record_win, sound.toggle, Storage.set_file]
 claim never uses Game.new except [Room.start]
 
 // What's played back is the reaction that the placement really set off.

@@ -1,4 +1,4 @@
-import test_tabs { BrowserTab, TestColor, becomes_true, css, open_blank_tab, wait }
+import test_tabs { BrowserTab, TestColor, becomes_true, css, open_blank_tab, role, wait }
 import ./art/layout { Point, center_of }
 import ./rules/rooms { placement }
 
@@ -82,3 +82,34 @@ pub fn color_on(tab: BrowserTab, square: Str, dx: F64 = 0.0, dy: F64 = 0.0) -> T
 }
 
 pub fn hex(color: TestColor) -> Text { "#{color.r.hex(2)}{color.g.hex(2)}{color.b.hex(2)}" }
+
+// Rubs the balloon from whatever charge it has to this one, and sets it down.
+pub fn play_move(tab: BrowserTab, charge: Int, square: Str) {
+  now = balloon_charge(tab).replace("−", "-").to_int() else panic("that isn't a charge")
+  for _ in 0..(charge - now).abs() { tab.press(if charge < now { "left" } else { "right" }) }
+  place(tab, square)
+}
+
+pub fn show_list(tab: BrowserTab, list: Str) {
+  if tab.count(css(".rooms")) == 0 { tab.click("Rooms") }
+  tab.click(role(:tab, list))
+}
+
+// The name and the par of each room in the list. It leaves Rooms closed.
+pub fn listed(tab: BrowserTab, list: Str) -> List<Text> {
+  show_list(tab, list)
+  (names, pars) = (tab.texts(css(".room-card .name")), tab.texts(css(".room-card .par")))
+  tab.click("Close")
+  List.filled_by(names.size, i => "{names[i]}: {pars[i]}")
+}
+
+pub fn open_listed(tab: BrowserTab, list: Str, number: Int) {
+  show_list(tab, list)
+  tab.click(css(".rooms li:nth-child({number}) .room-card"))
+}
+
+pub fn copy_listed(tab: BrowserTab, list: Str, number: Int) {
+  show_list(tab, list)
+  tab.click("Copy a room")
+  open_listed(tab, list, number)
+}

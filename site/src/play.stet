@@ -2,16 +2,21 @@
 import storage
 import extra/undo { History }
 import ./replay { Replay }
+import ./rules/design { Design }
 import ./rules/game { Cloth, Game }
 import ./rules/grid { Square }
 import ./rules/hints { hint_for }
 import ./rules/progress { Progress }
 import ./rules/rooms { Room }
 import ./rules/things { Thing, total_charge }
+import ./shelf
 import ./sound
 import ./words { Notice }
 
-pub var room_index = 0
+// Which room is open: one of the sixteen, or one on the shelf.
+pub type Visit = party(index: Int) | trying(id: Text)
+
+pub var visit = Visit.party(0)
 pub var attempt = rooms.all[0].start()
 pub var playing: Replay? = none
 pub var notice: Notice? = none
@@ -19,12 +24,20 @@ pub var notice: Notice? = none
 // The thing that was last tapped. Whatever changes the game puts this away.
 pub var looked_at: Thing? = none
 
+var entered = rooms.all[0]
 var history = History<Game>.new()
 
 live saved = storage.slot("progress", Progress())
 
 pub live total_stars = rooms.all.sum(it => stars_in(it))
-pub live room = rooms.all[@room_index]
+
+// The player's own room that they're trying, unless another tab has since changed or deleted it.
+pub live tried: Design? =
+  if @visit is :trying(id) and shelf.mine(id) is some(made) and made.is_played_in(@attempt) { made } else { none }
+
+// The par of the player's own room changes as they win it.
+pub live room = @tried?.room() else @entered
+pub live decor = @room.decor()
 
 // `attempt` is ahead of the picture during a replay, so the page's figures come from these.
 pub live shown = @playing?.nearest() else @attempt.position()
@@ -57,9 +70,18 @@ pub fn stars_in(chosen: Room) -> Int { @saved.value.stars(chosen.name, chosen.pa
 
 task resume { enter(rooms.all.find_where(it => stars_in(it) == 0) else 0) }
 
-pub fn enter(index: Int) {
-  @room_index = index
-  @attempt = rooms.all[index].start()
+pub fn enter(index: Int) { begin(:party(index), rooms.all[index]) }
+
+pub fn try_out(id: Str) {
+  if shelf.mine(id) is some(made) { begin(:trying(id), made.room()) }
+}
+
+pub fn play_again() { begin(copy @visit, copy @room) }
+
+pub fn begin(to: Visit, chosen: Room) {
+  @visit = to
+  @entered = chosen
+  @attempt = chosen.start()
   @history.clear()
   catch_up()
 }
@@ -76,6 +98,11 @@ pub fn start_over() {
 }
 
 pub fn ask_for_hint() {
+  if @room.is_draft() {
+    @notice = :draft_has_no_hints
+    return
+  }
+
   advice = hint_for(@attempt, @room.solution) else return
   @notice = :hint(advice)
 }
@@ -132,7 +159,10 @@ pub fn place(square: Square) {
 fn record_win(played: Room, game: Game) {
   proved require game.is_won()
 
-  @saved.change(it => it.record(played, game))
+  match @visit {
+    :party(_) => @saved.change(it => it.record(played, game))
+    :trying(id) => shelf.record_my_win(id, game)
+  }
 }
 
 task run_replay {

@@ -7,11 +7,13 @@ import ./rules/rooms { Room }
 import ./rules/things { Thing, max_charge }
 
 // Something to tell the player about the last thing that they did.
-pub type Notice = refused(Refusal) | balloon_is_full | hint(Hint)
+pub type Notice = refused(Refusal) | balloon_is_full | hint(Hint) | draft_has_no_hints
 
 pub fn signed(charge: Int) -> Text {
   if charge < 0 { "−{-charge}" } else if charge > 0 { "+{charge}" } else { "0" }
 }
+
+pub fn par_or_draft(room: Room) -> Text { if room.is_draft() { "Draft" } else { "Par {room.par()}" } }
 
 pub fn area_name(area: Area) -> Text {
   first = Square { x: area.x, y: area.y }
@@ -46,6 +48,7 @@ pub fn status(room: Room, game: Game, notice: Notice?, looked_at: Thing?) -> Tex
       placements = count.with_noun("placement", "placements")
       "Hint: the way I know goes differently. Undo {placements} and ask again."
     }
+    some(:draft_has_no_hints) => "A draft has no hints. They'll follow your own win."
     some(:refused(:already_won)) | none => looked_at.map(introduce) else next_step(game)
   }
 }

@@ -20,8 +20,8 @@ const looks: List<Look> = [
 const strands_a_side = 13
 
 // `raised` goes from 0, for hair that lies flat, to 1, for hair that stands on end.
-pub fn draw_guest(pen: Pen, room_index: Int, raised: F64, time: F64) {
-  look = looks[room_index % looks.size]
+pub fn draw_guest(pen: Pen, decor: Int, raised: F64, time: F64) {
+  look = looks[decor % looks.size]
   shadow(pen, 0.0, 35.0, 26.0)
   shape(pen, "M-21 35C-22 8 22 8 21 35Z", look.shirt)
   shape(pen, "M0 23l-8 -4v9l16 -9v9Z", "white")

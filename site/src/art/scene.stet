@@ -7,8 +7,8 @@ import ./guides { draw_reach }
 import ./scenery { draw_floor, draw_ring, draw_rug, draw_wall }
 
 // Draws the parts of a room that never move, with the reach of `source` marked on the floor.
-pub fn draw_setting(pen: Pen, floor: Floor, room_index: Int, time: F64, source: Thing? = none) {
-  draw_wall(pen, room_index, time)
+pub fn draw_setting(pen: Pen, floor: Floor, decor: Int, time: F64, source: Thing? = none) {
+  draw_wall(pen, decor, time)
   draw_floor(pen)
   for rug in floor.rugs { draw_rug(pen, rug) }
   if source is some(thing) { draw_reach(pen, thing, floor) }

@@ -10,8 +10,8 @@ import ./layout {
 const wallpapers: List<Text> = ["#2f8f8a", "#c4587c", "#5670c4", "#c9744a"]
 const greeting = "HAPPY BIRTHDAY"
 
-pub fn draw_wall(pen: Pen, room_index: Int, time: F64) {
-  box(pen, 0.0, 0.0, layout.width, wall_height, wallpapers[room_index % wallpapers.size])
+pub fn draw_wall(pen: Pen, decor: Int, time: F64) {
+  box(pen, 0.0, 0.0, layout.width, wall_height, wallpapers[decor % wallpapers.size])
   for stripe in 0..20 {
     box(pen, F64(stripe) * 40.0 + 2.0, 0.0, 20.0, wall_height, "#ffffff12")
   }

@@ -24,13 +24,13 @@ pub fn sprites_at_rest(things: [Thing]) -> List<Sprite> { sprites_between(things
 
 pub fn Sprite.hair_raised(self, goal: Int) -> F64 { min(@frizz / F64(goal), 1.0) }
 
-pub fn draw_sprites(pen: Pen, sprites: [Sprite], room_index: Int, goal: Int, time: F64) {
+pub fn draw_sprites(pen: Pen, sprites: [Sprite], decor: Int, goal: Int, time: F64) {
   for sprite in sprites.sorted_by(it => (it.kind.floats, it.center.y.to_int_clamped())) {
     at(
       pen,
       sprite.center.x,
       sprite.center.y,
-      () => draw_sprite(pen, sprite, room_index, goal, time),
+      () => draw_sprite(pen, sprite, decor, goal, time),
     )
   }
 
@@ -41,7 +41,7 @@ pub fn draw_sprites(pen: Pen, sprites: [Sprite], room_index: Int, goal: Int, tim
   }
 }
 
-fn draw_sprite(pen: Pen, sprite: Sprite, room_index: Int, goal: Int, time: F64) {
+fn draw_sprite(pen: Pen, sprite: Sprite, decor: Int, goal: Int, time: F64) {
   // Things wobble as they travel, and tremble while they're charged.
   travel = (sprite.center.x + sprite.center.y) / 30.0
   tremble = 0.012 * sprite.frizz * (time * 14.0).sin()
@@ -54,7 +54,7 @@ fn draw_sprite(pen: Pen, sprite: Sprite, room_index: Int, goal: Int, time: F64) 
       props.draw_balloon(pen, balloon_color(sprite.charge), time)
     }
     :own_balloon => props.draw_own_balloon(pen, time)
-    :guest => draw_guest(pen, room_index, sprite.hair_raised(goal), time)
+    :guest => draw_guest(pen, decor, sprite.hair_raised(goal), time)
     :cat => props.draw_cat(pen, sprite.frizz, time)
     :radiator => props.draw_radiator(pen, sprite.size)
   }

@@ -18,6 +18,12 @@ pub data Room {
 pub fn Room.par(self) -> Int { @solution.size }
 pub fn Room.is_draft(self) -> Bool { @solution.is_empty() }
 
+// Chooses the wallpaper and the guest's looks. It goes by their name, so a copy or a link has the
+// same.
+pub fn Room.decor(self) -> Int {
+  all.find_where(other => other.guest == @guest) else @guest.bytes.sum(byte => Int(byte))
+}
+
 pub fn Room.start(self) -> Game {
   claim result.floor == @floor and result.goal == @goal and result.placements.is_empty()
 

@@ -75,3 +75,7 @@ test "in the last room, a balloon that clings to the ribbon's side doesn't hold 
   expect game.balloon_charge == 4 and game.things[5].area == Area { x: 3, y: 3 }
   expect game.things[2].area == Area { x: 1, y: 2, width: 3 }
 }
+
+test "each room has the decor of its place in the party" {
+  for index, room in all { expect room.decor() == index }
+}

@@ -18,7 +18,7 @@ fn draw_portrait(pen: Pen, time: F64) {
     pen,
     portrait_size / 2.0,
     78.0,
-    () => draw_guest(pen, play.room_index, sprite.hair_raised(play.room.goal), time),
+    () => draw_guest(pen, play.decor, sprite.hair_raised(play.room.goal), time),
   )
 }
 
@@ -27,7 +27,12 @@ pub view Goal() {
 
   <section class="goal panel">
     <hgroup>
-      <p>"Room {play.room_index + 1} of {rooms.all.size}"</p>
+      <p>
+        match play.visit {
+          :party(index) => "Room {index + 1} of {rooms.all.size}"
+          :trying(_) => "My room"
+        }
+      </p>
       <h2>{room.name}</h2>
     </hgroup>
     <canvas
@@ -42,7 +47,7 @@ pub view Goal() {
       </div>
       <div>
         <dt>"Placements"</dt>
-        <dd>"{play.attempt.placements.size} "<small>"par {room.par()}"</small></dd>
+        <dd>"{play.attempt.placements.size} "<small>if room.is_draft() { "draft" } else { "par {room.par()}" }</small></dd>
       </div>
     </dl>
     <p class="tip">{room.tip}</p>
@@ -57,7 +62,7 @@ pub view Actions() {
     <button disabled={not play.has_begun} on.click={play.start_over()}>
       <Icon name={icons.rotate_ccw}/>"Start over"
     </button>
-    <button disabled={play.is_celebrating} on.click={play.ask_for_hint()}>
+    <button disabled={play.is_celebrating or play.room.is_draft()} on.click={play.ask_for_hint()}>
       <Icon name={icons.lightbulb}/>"Hint"
     </button>
   </div>

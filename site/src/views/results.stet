@@ -1,16 +1,11 @@
-// The card that follows a win, and the list of rooms with their stars.
-import browser
+// The card that follows a win.
 import icons { Icon }
-import widgets/dialog
-import ../art/brush { fresh_pen }
-import ../art/layout
-import ../art/scene { draw_setting }
-import ../art/sprites { draw_sprites, sprites_at_rest }
 import ../play
+import ../rules/design { max_par }
 import ../rules/progress { max_stars, stars_for }
 import ../rules/rooms
 
-view Stars(count: Int) {
+pub view Stars(count: Int) {
   <span class="stars" role="img" aria-label={count.with_noun("star", "stars")}>
     for i in 0..max_stars {
       <span class.earned={i < count}><Icon name={icons.star}/></span>
@@ -18,64 +13,53 @@ view Stars(count: Int) {
   </span>
 }
 
-pub view Victory(on.show_rooms) {
-  placements = play.attempt.placements.size
-  par = play.room.par()
-  next = play.room_index + 1
+live placements = play.attempt.placements.size
+live par = play.room.par()
+live feat = "You did it in {@placements.with_noun("placement", "placements")}. "
 
+pub view Victory(on.show_rooms) {
   <section class="victory panel">
-    <Stars count={stars_for(placements, par)}/>
-    <h2>
-      if next == rooms.all.size { "Happy birthday, Grandma!" } else { "Hair-raising!" }
-    </h2>
-    <p>
-      "You did it in {placements.with_noun("placement", "placements")}. "
-      if placements > par { "It can be done in {par}." } else { "That can't be beaten." }
-    </p>
-    <div class="buttons">
-      <button on.click={play.enter(play.room_index)}>"Play again"</button>
-      if next < rooms.all.size {
-        <button class="primary" autofocus on.click={play.enter(next)}>"Next room"</button>
-      } else {
-        <button class="primary" autofocus on.click={on.show_rooms()}>"See your stars"</button>
-      }
-    </div>
+    match play.visit {
+      :party(index) => <PartyWin next={index + 1} on.show_rooms={on.show_rooms()}/>
+      :trying(_) => <MakersWin/>
+    }
   </section>
 }
 
-fn draw_thumbnail(canvas: HTMLCanvasElement, index: Int) {
-  // The canvas has no size until its dialog has opened.
-  _ = await Window.next_frame()
-  pen = fresh_pen(canvas, layout.width, layout.height) else return
-  room = rooms.all[index]
-  draw_setting(pen, room.floor, index, 0.0)
-  draw_sprites(pen, sprites_at_rest(room.floor.things), index, room.goal, 0.0)
+view PartyWin(next: Int, on.show_rooms) {
+  <Stars count={stars_for(@placements, @par)}/>
+  <h2>
+    if next == rooms.all.size { "Happy birthday, Grandma!" } else { "Hair-raising!" }
+  </h2>
+  <p>
+    {@feat}
+    if @placements > @par { "It can be done in {@par}." } else { "That can't be beaten." }
+  </p>
+  <div class="buttons">
+    <button on.click={play.play_again()}>"Play again"</button>
+    if next < rooms.all.size {
+      <button class="primary" autofocus on.click={play.enter(next)}>"Next room"</button>
+    } else {
+      <button class="primary" autofocus on.click={on.show_rooms()}>"See your stars"</button>
+    }
+  </div>
 }
 
-pub view RoomList(on.close) {
-  <dialog.Dialog class="rooms" aria-label="Choose a room" on.close={on.close()}>
-    <header>
-      <h2>"{play.total_stars} of {max_stars * rooms.all.size} stars"</h2>
-      <button class="ghost icon" aria-label="Close" on.click={on.close()}>
-        <Icon name={icons.x}/>
-      </button>
-    </header>
-    <ol>
-      for index, room in rooms.all key index {
-        <li>
-          <button
-            aria-current={if index == play.room_index { "true" } else { "false" }}
-            on.click={
-              if index != play.room_index { play.enter(index) }
-              on.close()
-            }
-          >
-            <canvas aria-hidden="true" on.mount={await draw_thumbnail(element, index)}></canvas>
-            <span class="name">"{index + 1}. {room.name}"</span>
-            <Stars count={play.stars_in(room)}/>
-          </button>
-        </li>
-      }
-    </ol>
-  </dialog.Dialog>
+view MakersWin() {
+  <h2>"Hair-raising!"</h2>
+  <p>
+    {@feat}
+    if play.tried is none {
+      "Another tab has changed or deleted this room, so that doesn't count."
+    } else if play.room.is_draft() {
+      "It's a draft until you do it in {max_par} or fewer."
+    } else if @placements > @par {
+      "Its par is still {@par}."
+    } else {
+      "That's its par, and it's ready to send."
+    }
+  </p>
+  <div class="buttons">
+    <button on.click={play.play_again()}>"Play again"</button>
+  </div>
 }

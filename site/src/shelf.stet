@@ -1,0 +1,27 @@
+// The rooms that players have made. Each is saved under a key of its own, so that saving one can't
+// change another, even from a tab that's behind.
+import page
+import storage
+import ./rules/design { Design }
+import ./rules/game { Game }
+
+live my_records = storage.records<Design>("my-rooms")
+
+pub live my_ids = @my_records.all.keys().sorted()
+
+pub fn mine(id: Str) -> Design? { @my_records.all.get(id) }
+
+// Returns its id, which begins with a count so that the list is in the order of making. The rest
+// tells it from a room that another tab makes at the same moment.
+pub fn make(draft: Design) -> Text {
+  latest = @my_ids.filter_map(other => other.cut('-').0.to_int()).max() else 0
+  id = "{(latest + 1).zero_pad(9)}-{page.uuid()}"
+  @my_records.set(id, draft)
+  id
+}
+
+pub fn record_my_win(id: Str, game: Game) {
+  proved require game.is_won()
+
+  @my_records.change(id, it => it.record_win(game))
+}
