@@ -137,6 +137,49 @@ canvas { display: block; width: 100%; }
 
 @keyframes pop { from { scale: 0; rotate: -90deg; } }
 
+.details { grid-area: goal; display: grid; grid-template-columns: minmax(0, 1fr) 76px; align-items: end; gap: 8px 12px; }
+.party label { min-width: 0; margin: 0; gap: 2px; color: var(--lilac); font-size: 0.875rem; font-weight: 400; }
+
+.party :is(input, select, textarea) {
+  width: 100%;
+  min-width: 0;
+  min-height: 40px;
+  background-color: var(--night);
+  color: var(--cream);
+  font-size: 1rem;
+  font-weight: 700;
+}
+
+.standing { border-radius: 20px; background: var(--raised); color: var(--cream); font-weight: 700; line-height: 40px; text-align: center; }
+.standing.finished { background: var(--gold); color: var(--night); }
+
+.tools { display: grid; grid-template-columns: repeat(4, minmax(0, 1fr)); gap: 6px; }
+
+.tools label {
+  position: relative;
+  display: flex;
+  flex-direction: column;
+  align-items: center;
+  gap: 0;
+  min-height: 0;
+  padding: 3px;
+  border-radius: 12px;
+  background: var(--raised);
+  color: var(--cream);
+  font-size: 0.75rem;
+  font-weight: 700;
+  white-space: nowrap;
+  touch-action: manipulation;
+}
+
+.tools label:has(:checked) { background: var(--gold); color: var(--night); }
+.tools label:has(:focus-visible) { outline: 3px solid white; }
+.tools input[type="radio"] { position: absolute; inset: 0; width: 100%; height: 100%; margin: 0; opacity: 0; cursor: pointer; }
+.tools canvas { aspect-ratio: 132 / 96; border-radius: 9px; background: #fbecd2; }
+.tools svg { flex: 1; width: 40%; height: auto; }
+
+.party .balloon-charge { display: grid; grid-template-columns: 1fr 76px; align-items: center; margin-top: 10px; }
+
 dialog { background: var(--panel); color: var(--cream); }
 dialog header { display: flex; align-items: center; justify-content: space-between; }
 dialog h2 { margin: 0; font-size: 1.4rem; font-weight: 700; }

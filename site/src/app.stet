@@ -1,6 +1,7 @@
 // A puzzle in which a rubbed balloon sends its charge across a room, to make a guest's hair stand
 // up.
 import icons { Icon }
+import ./editor
 import ./keys
 import ./play
 import ./replay { Replay }
@@ -13,6 +14,7 @@ import ./views/panels { Actions, Goal, Ledger }
 import ./views/results { Victory }
 import ./views/room_list { RoomList }
 import ./views/rub_pad { RubPad }
+import ./views/workshop { Workshop }
 import ./words
 
 // These cover every handler and task. A result is saved only after a placement was accepted, and
@@ -55,23 +57,27 @@ view Page() {
         <Icon name={if sound.is_on { icons.volume_2 } else { icons.volume_x }}/>
       </button>
     </header>
-    <main>
-      <Goal/>
-      <div class="stage">
-        <Board/>
-        <p id="status" role="status">{@status}</p>
-      </div>
-      <div class="controls">
-        if play.is_celebrating {
-          <Victory on.show_rooms={@is_choosing_room = true}/>
-        } else {
-          <RubPad/>
-        }
-        <Actions/>
-        <Ledger/>
-      </div>
-    </main>
+    if editor.made is some(made) { <Workshop made={made}/> } else { <Playroom/> }
     if @is_reading_help { <Help on.close={@is_reading_help = false}/> }
     if @is_choosing_room { <RoomList on.close={@is_choosing_room = false}/> }
   </div>
+}
+
+view Playroom() {
+  <main>
+    <Goal/>
+    <div class="stage">
+      <Board/>
+      <p id="status" role="status">{@status}</p>
+    </div>
+    <div class="controls">
+      if play.is_celebrating {
+        <Victory on.show_rooms={@is_choosing_room = true}/>
+      } else {
+        <RubPad/>
+      }
+      <Actions/>
+      <Ledger/>
+    </div>
+  </main>
 }

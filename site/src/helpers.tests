@@ -86,7 +86,10 @@ pub fn hex(color: TestColor) -> Text { "#{color.r.hex(2)}{color.g.hex(2)}{color.
 // Rubs the balloon from whatever charge it has to this one, and sets it down.
 pub fn play_move(tab: BrowserTab, charge: Int, square: Str) {
   now = balloon_charge(tab).replace("−", "-").to_int() else panic("that isn't a charge")
-  for _ in 0..(charge - now).abs() { tab.press(if charge < now { "left" } else { "right" }) }
+  for _ in 0..(charge - now).abs() {
+    tab.press(if charge < now { "left" } else { "right" })
+  }
+
   place(tab, square)
 }
 
@@ -112,4 +115,41 @@ pub fn copy_listed(tab: BrowserTab, list: Str, number: Int) {
   show_list(tab, list)
   tab.click("Copy a room")
   open_listed(tab, list, number)
+}
+
+pub fn new_room(tab: BrowserTab) {
+  tab.click("Rooms")
+  tab.click("New room")
+}
+
+// A square of the editor's floor.
+pub fn cell(square: Str) -> Text { css(".spot[aria-label^='{square},']") }
+
+pub fn put_down(tab: BrowserTab, piece: Str, square: Str) {
+  tab.click("Add a {piece}")
+  tab.click(cell(square))
+}
+
+pub fn fill_in(tab: BrowserTab, field: Str, text: Str) {
+  tab.type(field, text)
+  tab.press("enter")
+}
+
+pub fn standing(tab: BrowserTab) -> Text { tab.texts(css(".standing")).join("") }
+
+// The ticket's first room.
+pub fn build_first_spark(tab: BrowserTab) {
+  new_room(tab)
+  for (piece, square) in [("rug", "B3"), ("paper scrap", "E3"), ("guest", "H3")] {
+    put_down(tab, piece, square)
+  }
+
+  fill_in(tab, "Room's name", "First Spark")
+  fill_in(tab, "Guest's name", "Sam")
+}
+
+pub fn finish_first_spark(tab: BrowserTab) {
+  tab.click("Try it")
+  play_move(tab, -12, "B3")
+  tab.click("Back to building")
 }

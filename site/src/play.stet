@@ -14,7 +14,7 @@ import ./sound
 import ./words { Notice }
 
 // Which room is open: one of the sixteen, or one on the shelf.
-pub type Visit = party(index: Int) | trying(id: Text)
+pub type Visit = party(index: Int) | editing(id: Text) | trying(id: Text)
 
 pub var visit = Visit.party(0)
 pub var attempt = rooms.all[0].start()
@@ -32,8 +32,13 @@ live saved = storage.slot("progress", Progress())
 pub live total_stars = rooms.all.sum(it => stars_in(it))
 
 // The player's own room that they're trying, unless another tab has since changed or deleted it.
-pub live tried: Design? =
-  if @visit is :trying(id) and shelf.mine(id) is some(made) and made.is_played_in(@attempt) { made } else { none }
+pub live tried: Design? = if @visit is :trying(id)
+    and shelf.mine(id) is some(made)
+    and made.is_played_in(@attempt) {
+  made
+} else {
+  none
+}
 
 // The par of the player's own room changes as they win it.
 pub live room = @tried?.room() else @entered
@@ -68,12 +73,16 @@ tested claim @charge_in_room == total_charge(@room.floor.things) + @attempt.rubb
 
 pub fn stars_in(chosen: Room) -> Int { @saved.value.stars(chosen.name, chosen.par()) }
 
-task resume { enter(rooms.all.find_where(it => stars_in(it) == 0) else 0) }
+task resume { go_home() }
+
+pub fn go_home() { enter(rooms.all.find_where(it => stars_in(it) == 0) else 0) }
 
 pub fn enter(index: Int) { begin(:party(index), rooms.all[index]) }
 
-pub fn try_out(id: Str) {
-  if shelf.mine(id) is some(made) { begin(:trying(id), made.room()) }
+// The game stays where it is, out of sight, until the next one begins.
+pub fn visit_editor(id: Str) {
+  @visit = :editing(id)
+  catch_up()
 }
 
 pub fn play_again() { begin(copy @visit, copy @room) }
@@ -162,6 +171,7 @@ fn record_win(played: Room, game: Game) {
   match @visit {
     :party(_) => @saved.change(it => it.record(played, game))
     :trying(id) => shelf.record_my_win(id, game)
+    :editing(_) => panic("nothing is played in the editor")
   }
 }
 

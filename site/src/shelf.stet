@@ -20,6 +20,9 @@ pub fn make(draft: Design) -> Text {
   id
 }
 
+// A room that another tab has deleted stays deleted.
+pub fn revise(id: Str, version: Design) { @my_records.change(id, (edit it) => it = copy version) }
+
 pub fn record_my_win(id: Str, game: Game) {
   proved require game.is_won()
 

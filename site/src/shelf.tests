@@ -8,6 +8,7 @@ test "a copy is a draft until it's won, and its par is the maker's best" {
   tab = open_party()
   expect listed(tab, "My rooms") == []
   copy_listed(tab, "The party", 6)
+  tab.click("Try it")
   expect score(tab) == ["0 goal 2", "0 draft"] and tab.is_disabled("Hint")
   tab.press("h")
   expect said(tab).starts_with("A draft has no hints.")
@@ -29,6 +30,7 @@ test "a copy is a draft until it's won, and its par is the maker's best" {
   expect listed(tab, "My rooms") == ["Mind the Radiator: Par 2"]
   expect tab.stored(:local, "progress") is none
   open_listed(tab, "My rooms", 1)
+  tab.click("Try it")
   tab.click("Hint")
   expect said(tab) == "Hint: rub the balloon to −8, and set it on A2."
 }
@@ -37,6 +39,7 @@ test "winning one room leaves another of the same name a draft" {
   set_time_limit(120s)
   tab = open_party()
   for _ in 0..2 { copy_listed(tab, "The party", 1) }
+  tab.click("Try it")
   play_move(tab, -12, "B3")
   expect listed(tab, "My rooms") == ["First Spark: Draft", "First Spark: Par 1"]
 }

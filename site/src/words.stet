@@ -13,7 +13,9 @@ pub fn signed(charge: Int) -> Text {
   if charge < 0 { "−{-charge}" } else if charge > 0 { "+{charge}" } else { "0" }
 }
 
-pub fn par_or_draft(room: Room) -> Text { if room.is_draft() { "Draft" } else { "Par {room.par()}" } }
+pub fn par_or_draft(room: Room) -> Text {
+  if room.is_draft() { "Draft" } else { "Par {room.par()}" }
+}
 
 pub fn area_name(area: Area) -> Text {
   first = Square { x: area.x, y: area.y }

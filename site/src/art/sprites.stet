@@ -26,12 +26,7 @@ pub fn Sprite.hair_raised(self, goal: Int) -> F64 { min(@frizz / F64(goal), 1.0)
 
 pub fn draw_sprites(pen: Pen, sprites: [Sprite], decor: Int, goal: Int, time: F64) {
   for sprite in sprites.sorted_by(it => (it.kind.floats, it.center.y.to_int_clamped())) {
-    at(
-      pen,
-      sprite.center.x,
-      sprite.center.y,
-      () => draw_sprite(pen, sprite, decor, goal, time),
-    )
+    at(pen, sprite.center.x, sprite.center.y, () => draw_sprite(pen, sprite, decor, goal, time))
   }
 
   for sprite in sprites {

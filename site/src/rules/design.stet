@@ -49,7 +49,7 @@ fn is_won_by(way: [Placement], plan: Plan, goal: Int) -> Bool {
 pub fn Design.new() -> Design {
   claim result.is_draft() and result.plan.pieces.is_empty()
 
-  Design { name: "My room", guest: "My friend", goal: 2, plan: Plan() }
+  Design { name: "My room", guest: "Alex", goal: 2, plan: Plan() }
 }
 
 pub fn copy_of(room: Room) -> Design {

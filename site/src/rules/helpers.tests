@@ -47,19 +47,28 @@ pub fn piece(shape: pieces.Shape, name: Str, charge: Charge = 0) -> Piece {
 // Puts the pieces down in this order, and leaves out any that's refused.
 pub fn plan_with(chosen: [Piece]) -> Plan {
   var built = Plan()
-  for next in chosen { _ = built.add(next) catch _ { continue } }
+  for next in chosen {
+    _ = built.add(next) catch _ { continue }
+  }
+
   built
 }
 
 pub fn design_with(chosen: [Piece]) -> Design {
   var built = Design()
-  for next in chosen { _ = built.apply(:add(next)) catch _ { continue } }
+  for next in chosen {
+    _ = built.apply(:add(next)) catch _ { continue }
+  }
+
   built
 }
 
 pub fn played(made: Design, way: [Placement]) -> Game {
   var attempt = made.room().start()
-  for move in way { attempt = after(attempt, move) else panic("a placement was refused") }
+  for move in way {
+    attempt = after(attempt, move) else panic("a placement was refused")
+  }
+
   attempt
 }
 

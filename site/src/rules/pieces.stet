@@ -5,28 +5,30 @@ import ./grid { Area, Column, Row, columns, rows }
 import ./things { Charge, Kind, Thing }
 
 // A shape with no `kind` and no `style` is a square of rug.
-pub table Shape | label: Str | width: Int | height: Int | kind: Kind? | style: Style? {
-  guest | "guest" | 1 | 1 | :guest | none
-  rug | "rug" | 1 | 1 | none | none
-  scrap | "paper scrap" | 1 | 1 | :scrap | none
-  balloon | "stray balloon" | 1 | 1 | :balloon | none
-  cat | "cat" | 1 | 1 | :cat | none
-  radiator | "radiator" | 2 | 1 | :radiator | none
-  ribbon_2_across | "ribbon" | 2 | 1 | :ribbon | none
-  ribbon_3_across | "ribbon" | 3 | 1 | :ribbon | none
-  ribbon_2_down | "ribbon" | 1 | 2 | :ribbon | none
-  ribbon_3_down | "ribbon" | 1 | 3 | :ribbon | none
-  present | "present" | 1 | 1 | none | :present
-  sofa_2 | "sofa" | 2 | 1 | none | :sofa
-  sofa_3 | "sofa" | 3 | 1 | none | :sofa
-  party_table | "table" | 2 | 2 | none | :party_table
+pub table Shape   | label: Str      | width: Int | height: Int | kind: Kind? | style: Style? {
+  guest           | "guest"         | 1          | 1           | :guest      | none
+  rug             | "rug"           | 1          | 1           | none        | none
+  scrap           | "paper scrap"   | 1          | 1           | :scrap      | none
+  balloon         | "stray balloon" | 1          | 1           | :balloon    | none
+  cat             | "cat"           | 1          | 1           | :cat        | none
+  radiator        | "radiator"      | 2          | 1           | :radiator   | none
+  ribbon_2_across | "ribbon"        | 2          | 1           | :ribbon     | none
+  ribbon_3_across | "ribbon"        | 3          | 1           | :ribbon     | none
+  ribbon_2_down   | "ribbon"        | 1          | 2           | :ribbon     | none
+  ribbon_3_down   | "ribbon"        | 1          | 3           | :ribbon     | none
+  present         | "present"       | 1          | 1           | none        | :present
+  sofa_2          | "sofa"          | 2          | 1           | none        | :sofa
+  sofa_3          | "sofa"          | 3          | 1           | none        | :sofa
+  party_table     | "table"         | 2          | 2           | none        | :party_table
 }
 
 pub Shape is Json
 
 // `x` and `y` give its top left square. Only a stray balloon begins with a charge.
 pub data Piece { shape: Shape, x: Column, y: Row, charge: Charge = 0 }
-  where x + shape.width <= columns and y + shape.height <= rows and (shape == :balloon or charge == 0)
+  where x + shape.width <= columns
+    and y + shape.height <= rows
+    and (shape == :balloon or charge == 0)
 
 pub Piece is Json
 
@@ -40,10 +42,17 @@ pub fn piece_at(shape: Shape, x: Int, y: Int, charge: Charge = 0) -> Piece? {
   Piece { shape, x, y, charge: if shape == :balloon { charge } else { 0 } }
 }
 
-pub fn Piece.area(self) -> Area { Area { x: @x, y: @y, width: @shape.width, height: @shape.height } }
+pub fn Piece.area(self) -> Area {
+  Area { x: @x, y: @y, width: @shape.width, height: @shape.height }
+}
 
-pub fn Piece.thing(self) -> Thing? { Thing { kind: try @shape.kind, area: @area(), charge: @charge } }
+pub fn Piece.thing(self) -> Thing? {
+  Thing { kind: try @shape.kind, area: @area(), charge: @charge }
+}
+
 pub fn Piece.furniture(self) -> Furniture? { Furniture { style: try @shape.style, area: @area() } }
 
 // Whether its top left square comes first in reading order.
-pub fn Piece.is_before(self, other: Piece) -> Bool { @y < other.y or (@y == other.y and @x < other.x) }
+pub fn Piece.is_before(self, other: Piece) -> Bool {
+  @y < other.y or (@y == other.y and @x < other.x)
+}

@@ -3,6 +3,7 @@ import browser
 import icons { Icon }
 import ../art/brush { Pen, at }
 import ../art/guest { draw_guest }
+import ../editor
 import ../play
 import ../rules/rooms
 import ../rules/things { total_charge }
@@ -30,7 +31,7 @@ pub view Goal() {
       <p>
         match play.visit {
           :party(index) => "Room {index + 1} of {rooms.all.size}"
-          :trying(_) => "My room"
+          :editing(_) | :trying(_) => "My room"
         }
       </p>
       <h2>{room.name}</h2>
@@ -47,7 +48,12 @@ pub view Goal() {
       </div>
       <div>
         <dt>"Placements"</dt>
-        <dd>"{play.attempt.placements.size} "<small>if room.is_draft() { "draft" } else { "par {room.par()}" }</small></dd>
+        <dd>
+          "{play.attempt.placements.size} "
+          <small>
+            if room.is_draft() { "draft" } else { "par {room.par()}" }
+          </small>
+        </dd>
       </div>
     </dl>
     <p class="tip">{room.tip}</p>
@@ -66,6 +72,9 @@ pub view Actions() {
       <Icon name={icons.lightbulb}/>"Hint"
     </button>
   </div>
+  if play.visit is :trying(id) and not play.is_celebrating {
+    <button on.click={editor.open(id)}><Icon name={icons.pencil}/>"Back to building"</button>
+  }
 }
 
 // Where all of the room's charge has come from and gone.

@@ -1,5 +1,6 @@
 // The card that follows a win.
 import icons { Icon }
+import ../editor
 import ../play
 import ../rules/design { max_par }
 import ../rules/progress { max_stars, stars_for }
@@ -21,7 +22,7 @@ pub view Victory(on.show_rooms) {
   <section class="victory panel">
     match play.visit {
       :party(index) => <PartyWin next={index + 1} on.show_rooms={on.show_rooms()}/>
-      :trying(_) => <MakersWin/>
+      :editing(id) | :trying(id) => <MakersWin id={id}/>
     }
   </section>
 }
@@ -45,7 +46,7 @@ view PartyWin(next: Int, on.show_rooms) {
   </div>
 }
 
-view MakersWin() {
+view MakersWin(id: Str) {
   <h2>"Hair-raising!"</h2>
   <p>
     {@feat}
@@ -61,5 +62,6 @@ view MakersWin() {
   </p>
   <div class="buttons">
     <button on.click={play.play_again()}>"Play again"</button>
+    <button class="primary" autofocus on.click={editor.open(id)}>"Back to building"</button>
   </div>
 }

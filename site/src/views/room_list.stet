@@ -5,8 +5,8 @@ import widgets/dialog
 import widgets/tabs
 import ../art/brush { fresh_pen }
 import ../art/layout
-import ../art/scene { draw_setting }
-import ../art/sprites { draw_sprites, sprites_at_rest }
+import ../art/scene { draw_room }
+import ../editor
 import ../play { Visit }
 import ../rules/design { Design, copy_of }
 import ../rules/progress { max_stars }
@@ -16,14 +16,14 @@ import ../words
 import ./results { Stars }
 
 table Section | label: Str {
-  party | "The party"
-  mine | "My rooms"
+  party       | "The party"
+  mine        | "My rooms"
 }
 
 fn section_of(visit: Visit) -> Section {
   match visit {
     :party(_) => :party
-    :trying(_) => :mine
+    :editing(_) | :trying(_) => :mine
   }
 }
 
@@ -32,13 +32,17 @@ pub view RoomList(on.close) {
   var is_copying = false
 
   fn make(draft: Design) {
-    play.try_out(shelf.make(draft))
+    editor.open(shelf.make(draft))
     on.close()
   }
 
   fn choose(visit: Visit, room: Room) {
     if @is_copying { return make(copy_of(room)) }
-    if visit != play.visit { play.begin(visit, room) }
+    match visit {
+      :editing(id) => editor.open(id)
+      else => if visit != play.visit { play.begin(visit, room) }
+    }
+
     on.close()
   }
 
@@ -55,22 +59,36 @@ pub view RoomList(on.close) {
       </button>
     </header>
     <div class="toolbar">
-      <tabs.Tabs id="lists" aria-label="Lists of rooms" items={Section.all} selected={@section} on.select={@section = value}>
+      <tabs.Tabs
+        id="lists"
+        aria-label="Lists of rooms"
+        items={Section.all}
+        selected={@section}
+        on.select={@section = value}
+      >
         view label(item) { {item.label} }
       </tabs.Tabs>
       <div class="buttons">
+        <button on.click={make(Design())}><Icon name={icons.plus}/>"New room"</button>
         <button aria-pressed={@is_copying} on.click={toggle_copying()}>
           <Icon name={icons.copy_icon}/>"Copy a room"
         </button>
       </div>
     </div>
-    if @is_copying { <p class="prompt" role="status">"Choose the room to copy, from any list."</p> }
+    if @is_copying {
+      <p class="prompt" role="status">"Choose the room to copy, from any list."</p>
+    }
     <tabs.Panel id="lists">
       match @section {
         :party => <ol>
           for index, room in rooms.all key index {
             <li>
-              <Card room={room} title="{index + 1}. {room.name}" is_current={play.visit == :party(index)} on.choose={choose(:party(index), room)}>
+              <Card
+                room={room}
+                title="{index + 1}. {room.name}"
+                is_current={play.visit == :party(index)}
+                on.choose={choose(:party(index), room)}
+              >
                 <Stars count={play.stars_in(room)}/>
               </Card>
             </li>
@@ -85,7 +103,12 @@ pub view RoomList(on.close) {
               made = shelf.mine(id) else continue
               room = made.room()
               <li>
-                <Card room={room} title={room.name} is_current={play.visit == :trying(id)} on.choose={choose(:trying(id), room)}>
+                <Card
+                  room={room}
+                  title={room.name}
+                  is_current={play.visit == :editing(id) or play.visit == :trying(id)}
+                  on.choose={choose(:editing(id), room)}
+                >
                   <span class="par">{words.par_or_draft(room)}</span>
                 </Card>
               </li>
@@ -98,9 +121,17 @@ pub view RoomList(on.close) {
 }
 
 view Card(room: Room, title: Str, is_current: Bool, children: view(), on.choose) {
-  <button class="room-card" aria-current={if is_current { "true" } else { "false" }} on.click={on.choose()}>
+  <button
+    class="room-card"
+    aria-current={if is_current { "true" } else { "false" }}
+    on.click={on.choose()}
+  >
     // Another tab may change the room while it's listed.
-    <canvas key={(room.floor, room.decor())} aria-hidden="true" on.mount={await draw_thumbnail(element, room)}></canvas>
+    <canvas
+      key={(room.floor, room.decor())}
+      aria-hidden="true"
+      on.mount={await draw_thumbnail(element, room)}
+    ></canvas>
     <span class="name">{title}</span>
     children()
   </button>
@@ -110,6 +141,5 @@ fn draw_thumbnail(canvas: HTMLCanvasElement, room: Room) {
   // The canvas has no size until its dialog has opened.
   _ = await Window.next_frame()
   pen = fresh_pen(canvas, layout.width, layout.height) else return
-  draw_setting(pen, room.floor, room.decor(), 0.0)
-  draw_sprites(pen, sprites_at_rest(room.floor.things), room.decor(), room.goal, 0.0)
+  draw_room(pen, room, 0.0)
 }

@@ -1,0 +1,133 @@
+import test_tabs
+import ./helpers {
+  build_first_spark, cell, color_on, contents, copy_listed, fill_in, finish_first_spark, listed,
+  new_room, open_listed, open_party, play_move, put_down, said, score, standing,
+}
+
+with test_tabs
+
+const first_spark = "rug on B3; paper scrap on E3; guest on H3"
+
+test "a room is built, tried and finished, and playing doesn't change it" {
+  set_time_limit(120s)
+  tab = open_party()
+  build_first_spark(tab)
+  expect contents(tab) == first_spark and standing(tab) == "Draft"
+  expect color_on(tab, "E3", dy: -5.0) == "#ffffff" and color_on(tab, "B3") == "#7a52b3"
+  tab.click("Try it")
+  play_move(tab, -12, "B3")
+  expect contents(tab).starts_with("paper scrap on G3 with −3; guest on H3 with −3;")
+  expect said(tab) == "Sam's hair is standing on end!" and score(tab) == ["3 goal 2", "1 par 1"]
+  tab.click("Back to building")
+  expect contents(tab) == first_spark and standing(tab) == "Par 1"
+
+  // The renaming came before the win, and undoing it keeps the par.
+  tab.click("Undo")
+  expect tab.value("Guest's name") == "Alex" and standing(tab) == "Par 1"
+}
+
+test "a new goal or floor makes a draft, Undo brings the par back, and a new name keeps it" {
+  set_time_limit(120s)
+  tab = open_party()
+  build_first_spark(tab)
+  finish_first_spark(tab)
+  fill_in(tab, "Room's name", "<b>Zoë & 100%</b> #1?")
+  expect listed(tab, "My rooms") == ["<b>Zoë & 100%</b> #1?: Par 1"]
+  tab.type("Goal", "3")
+  expect standing(tab) == "Draft" and said(tab).starts_with("The goal is now 3. It's a draft again")
+  tab.click("Try it")
+  expect score(tab) == ["0 goal 3", "0 draft"] and tab.is_disabled("Hint")
+  tab.click("Back to building")
+  tab.click("Undo")
+  expect standing(tab) == "Par 1" and tab.value("Goal") == "2"
+
+  tab.click("Remove")
+  tab.click(cell("E3"))
+  expect contents(tab) == "rug on B3; guest on H3" and standing(tab) == "Draft"
+  tab.click("Undo")
+  expect contents(tab) == first_spark and standing(tab) == "Par 1"
+}
+
+test "things that begin touching share nothing until the first placement" {
+  set_time_limit(120s)
+  tab = open_party()
+  new_room(tab)
+  put_down(tab, "guest", "F3")
+  tab.type("A new balloon's charge", "+5")
+  tab.click(cell("E3"))
+  put_down(tab, "cat", "D3")
+  put_down(tab, "rug", "I6")
+  tab.click("Try it")
+  expect contents(tab) == "cat on D3; stray balloon on E3 with +5; guest on F3"
+  play_move(tab, 0, "I6")
+  expect contents(tab)
+    .starts_with("cat on D3 with +2; stray balloon on E3 with +2; guest on F3 with +1;")
+  expect score(tab) == ["1 goal 2", "1 draft"] and said(tab).starts_with("Not enough yet.")
+}
+
+test "an edit that breaks a rule is refused with its reason, and leaves the floor and Undo alone" {
+  set_time_limit(180s)
+  tab = open_party()
+  new_room(tab)
+  put_down(tab, "guest", "I6")
+  for (piece, count, rows) in [("paper scrap", 11, "12"), ("rug", 12, "34")] {
+    tab.click("Add a {piece}")
+    for i in 0..count {
+      tab.click(cell("{Char("ABCDEF"[i % 6])}{Char(rows[i / 6])}"))
+    }
+  }
+
+  full = contents(tab)
+  for (piece, square, reason) in [
+    ("ribbon, 3 across", "H1", "That would leave the floor."),
+    ("paper scrap", "A3", "That would overlap the rug on A3."),
+    ("guest", "A6", "A room can have only one guest."),
+    ("cat", "A6", "A room can have only 12 things, counting the guest but no furniture."),
+    ("rug", "A6", "A room can have only 12 squares of rug."),
+  ] {
+    put_down(tab, piece, square)
+    expect said(tab) == reason and contents(tab) == full
+  }
+
+  for name in ["", "   ", "x".repeat(25)] {
+    fill_in(tab, "Room's name", name)
+    expect said(tab) == "A name has to have 1 to 24 characters."
+      and tab.value("Room's name") == "My room"
+  }
+
+  put_down(tab, "present", "A6")
+  expect contents(tab) == full.replace("guest on", "present on A6; guest on")
+  for _ in 0..2 { tab.click("Undo") }
+  expect contents(tab) == full.replace("rug on F4; ", "")
+}
+
+test "a room with no guest or no rug says what it needs" {
+  set_time_limit(120s)
+  tab = open_party()
+  new_room(tab)
+  tab.click("Try it")
+  expect said(tab) == "It needs a guest and a rug before you can try it."
+  for (piece, need) in [("guest", "a rug"), ("rug", "a guest")] {
+    put_down(tab, piece, "A1")
+    tab.click("Try it")
+    expect said(tab) == "It needs {need} before you can try it."
+    tab.click("Undo")
+  }
+
+  expect contents(tab) == "an empty floor" and tab.is_disabled("Undo")
+}
+
+test "Undo never carries one room's past into another" {
+  set_time_limit(120s)
+  tab = open_party()
+  new_room(tab)
+  put_down(tab, "cat", "A1")
+  copy_listed(tab, "My rooms", 1)
+  expect contents(tab) == "cat on A1" and tab.is_disabled("Undo")
+  put_down(tab, "cat", "B1")
+  tab.click("Undo")
+  expect contents(tab) == "cat on A1" and tab.is_disabled("Undo")
+  put_down(tab, "cat", "C1")
+  open_listed(tab, "My rooms", 1)
+  expect contents(tab) == "cat on A1" and tab.is_disabled("Undo")
+}
