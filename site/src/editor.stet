@@ -10,12 +10,15 @@ import ./shelf
 import ./sound
 
 // What choosing a square does.
-pub type Tool = remove | add(Shape)
+pub type Tool = move | remove | add(Shape)
 
-pub const tools: List<Tool> = [Tool.remove] + Shape.all.map(shape => Tool.add(shape))
+pub const tools: List<Tool> = [Tool.move, Tool.remove] + Shape.all.map(shape => Tool.add(shape))
 
 pub var tool = Tool.add(:guest)
 pub var balloon_charge: Charge = 6
+
+// The square by which a piece has been picked up. It stays in the plan until it's put down.
+pub var held: Square? = none
 
 // Something to tell the maker about the last thing that they did.
 var news: Text? = none
@@ -33,7 +36,10 @@ live is_history_current =
   @last_edited is some((edited_id, edited)) and @id == edited_id and @made?.as_draft() == edited
 
 pub live can_undo = @is_history_current and @history.can_undo()
-pub live status = @news else words.instruction(@tool)
+pub live held_piece: Piece? = if @held is some(square) { piece_on(square) } else { none }
+pub live status = @held_piece.map(words.holding) else @news else words.instruction(@tool)
+
+fn piece_on(square: Square) -> Piece? { (try @made).plan.piece_on(square) }
 
 // Another tab may delete the room.
 task leave_if_gone {
@@ -44,12 +50,12 @@ task leave_if_gone {
 
 pub fn open(room_id: Str) {
   play.visit_editor(room_id)
-  @news = none
+  put_back()
 }
 
 pub fn choose_tool(chosen: Tool) {
   @tool = chosen
-  @news = none
+  put_back()
 }
 
 pub fn set_balloon_charge(charge: Charge) {
@@ -63,7 +69,9 @@ pub fn new_piece(shape: Shape, square: Square) -> Piece? {
 }
 
 pub fn use_tool(square: Square) {
+  if @held_piece is not none { return drop_on(square) }
   match @tool {
+    :move => pick_up(square)
     :remove => remove_at(square)
     :add(shape) => if new_piece(shape, square) is some(piece) {
       apply(:add(piece))
@@ -73,9 +81,25 @@ pub fn use_tool(square: Square) {
   }
 }
 
+pub fn pick_up(square: Square) {
+  @held = if piece_on(square) is none { none } else { square }
+  @news = if @held is none { words.nothing_on(square) } else { none }
+}
+
+// A piece that's dragged off the floor has no square.
+pub fn drop_on(square: Square?) {
+  from = @held else return
+  put_back()
+  if square is some(to) { apply(:move(from, to)) } else { @news = words.refusal(:off_the_floor) }
+}
+
+pub fn put_back() {
+  @held = none
+  @news = none
+}
+
 pub fn remove_at(square: Square) {
-  before = @made else return
-  if before.plan.piece_on(square) is some(piece) {
+  if piece_on(square) is some(piece) {
     apply(:remove(piece))
   } else {
     @news = words.nothing_on(square)
@@ -93,6 +117,7 @@ pub fn check_name(typed: Str) {
 }
 
 pub fn apply(change: Edit) {
+  put_back()
   before = @made else return
   var after = copy before
   after.apply(change) catch misfit {
@@ -100,7 +125,6 @@ pub fn apply(change: Edit) {
     return
   }
 
-  @news = none
   if after == before { return }
   if not @is_history_current { @history.clear() }
   @history.record(before)
@@ -110,6 +134,7 @@ pub fn apply(change: Edit) {
 }
 
 pub fn take_back() {
+  put_back()
   if not @can_undo { return }
   var now = copy @made else return
   var earlier = copy now
@@ -126,6 +151,7 @@ fn save(version: Design) {
 }
 
 pub fn try_it() {
+  put_back()
   (some(room_id), some(built)) = (@id, @made) else return
   if built.need() is some(need) {
     @news = words.needs(need)

@@ -23,6 +23,7 @@ pub fn shape_name(shape: Shape) -> Text {
 
 pub fn instruction(tool: Tool) -> Text {
   match tool {
+    :move => "Drag a piece, or choose it and then its new square."
     :remove => "Choose a piece to remove."
     :add(shape) if shape.width * shape.height > 1 =>
       "Choose the top left square for the {shape_name(shape)}."
@@ -40,6 +41,8 @@ pub fn refusal(misfit: Misfit) -> Text {
     :too_much_rug => "A room can have only {max_rugs} squares of rug."
   }
 }
+
+pub fn holding(piece: Piece) -> Text { "Where should the {describe_piece(piece)} go?" }
 
 pub fn nothing_on(square: Square) -> Text { "There's nothing on {square.name()}." }
 

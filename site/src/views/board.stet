@@ -71,9 +71,12 @@ fn draw_plan(pen: Pen, things: [Thing], time: F64) {
 }
 
 // The event may be another element's, as it is when the balloon is dragged here from the cloths.
-pub fn square_of(event: PointerEvent) -> Square? {
+pub fn square_of(event: PointerEvent) -> Square? { square_at_pixel(event.client_x, event.client_y) }
+
+// These are measured from the top left corner of the window.
+pub fn square_at_pixel(x: F64, y: F64) -> Square? {
   bounds = document.element("canvas#room").get_bounding_client_rect()
-  offset = Point { x: event.client_x - bounds.x, y: event.client_y - bounds.y }
+  offset = Point { x: x - bounds.x, y: y - bounds.y }
   square_under(offset * (layout.width / bounds.width))
 }
 
@@ -125,22 +128,28 @@ pub view Board() {
         on.mount={await animate(element, layout.width, layout.height, draw)}
       ></canvas>
     </div>
-    for square in play.room.floor.rug_squares() key square.name() { <Spot square={square}/> }
+    // A press of Enter has no count of clicks, and is always a placement.
+    for square in play.room.floor.rug_squares() key square.name() {
+      <Spot
+        square={square}
+        aria-label="Set the balloon on {square.name()}"
+        on.focus={@target = :square(square)}
+        on.blur={stop_aiming()}
+        on.click={if event.click_count == 0 { play.place(square) } else { tap(square) }}
+      />
+    }
   </div>
 }
 
-// A press of Enter has no count of clicks, and is always a placement.
-view Spot(square: Square) {
+// A button that lies over a square of the picture.
+pub view Spot(square: Square, ...button) {
   corner = corner_of(square.area())
 
   <button
     class="spot"
-    aria-label="Set the balloon on {square.name()}"
     style.left="{100.0 * corner.x / layout.width}%"
     style.top="{100.0 * corner.y / layout.height}%"
     style.width="{100.0 * square_size / layout.width}%"
-    on.focus={@target = :square(square)}
-    on.blur={stop_aiming()}
-    on.click={if event.click_count == 0 { play.place(square) } else { tap(square) }}
+    ...
   ></button>
 }

@@ -1,18 +1,21 @@
 // The picture of a room that's being built, with a button over each square.
 import browser
+import extra/sortable/dragging
 import ../art/brush { Pen }
 import ../art/building { draw_frame, draw_piece }
-import ../art/layout { corner_of, square_size }
+import ../art/layout
 import ../art/scene { draw_room }
 import ../editor
 import ../editor_words { describe_piece }
 import ../rules/design { Design }
 import ../rules/grid { Square, columns, rows }
 import ../rules/pieces { Piece }
-import ../rules/plan { Plan }
+import ../rules/plan { Plan, carried }
 import ./animation { animate }
+import ./board { Spot, square_at_pixel }
 
 const allowed_color = "#1d9a6c"
+const held_color = "#e69500"
 const refused_color = "#dc3440"
 
 // The square on which the tool's effect is previewed. A finger gets no preview, which would linger.
@@ -23,9 +26,21 @@ live room = editor.made?.room()
 fn draw(pen: Pen, time: F64) {
   (some(made), some(shown)) = (editor.made, @room) else return
   draw_room(pen, shown, time)
+  if (editor.held, editor.held_piece) is (some(from), some(piece)) {
+    draw_frame(pen, piece.area(), held_color)
+    if @pointed is some(to) and to != from {
+      var rest = copy made.plan
+      rest.remove(piece)
+      draw_preview(pen, rest, carried(piece, from, to), to, shown.decor(), time)
+    }
+
+    return
+  }
+
   square = @pointed else return
   under = made.plan.piece_on(square)
   match editor.tool {
+    :move => if under is some(piece) { draw_frame(pen, piece.area(), held_color) }
     :remove => if under is some(piece) { draw_frame(pen, piece.area(), refused_color) }
     :add(shape) => if under is none {
       draw_preview(pen, made.plan, editor.new_piece(shape, square), square, shown.decor(), time)
@@ -47,7 +62,53 @@ fn fits(take plan: Plan, piece: Piece) -> Bool {
   true
 }
 
+// A piece can be dragged with any tool.
 pub view PlanBoard(made: Design) {
+  var pressed: Square? = none
+
+  // A press is a drag once it has left its square, and until then it may be an unsteady tap.
+  var has_dragged = false
+
+  live drag = dragging.drag<Square>(
+    on.lift: lift(value),
+    on.follow: follow(),
+    on.drop: drop(),
+    on.cancel: cancel(),
+  )
+
+  fn lift(square: Square) {
+    @pressed = square
+    follow()
+  }
+
+  fn follow() {
+    @pointed = square_at_pixel(@drag.pointer.x, @drag.pointer.y)
+    if not @has_dragged and @pressed is some(square) and @pointed != square {
+      @has_dragged = true
+      editor.pick_up(square)
+    }
+  }
+
+  fn drop() {
+    if @has_dragged { editor.drop_on(@pointed) }
+    @pointed = none
+  }
+
+  fn press(square: Square, event: PointerEvent) {
+    @has_dragged = false
+    if made.plan.piece_on(square) is not none { @drag.begin(square, event.handle, on_handle: true) }
+  }
+
+  // A drag that comes back to where it began ends with a click. Enter has no count of clicks.
+  fn click(square: Square, event: PointerEvent) {
+    if event.click_count == 0 or not @has_dragged { editor.use_tool(square) }
+  }
+
+  fn cancel() {
+    editor.put_back()
+    @pointed = none
+  }
+
   pieces = made.plan.pieces.map(describe_piece)
 
   <div class="board" on.pointerleave={@pointed = none}>
@@ -59,22 +120,17 @@ pub view PlanBoard(made: Design) {
     ></canvas>
     for y in 0..rows {
       for x in 0..columns {
-        <Cell square={Square { x, y }} piece={made.plan.piece_on(Square { x, y })}/>
+        square = Square { x, y }
+        piece = made.plan.piece_on(square)
+        <Spot
+          square={square}
+          class.taken={piece is not none}
+          aria-label="{square.name()}, {piece?.shape.label else "empty"}"
+          on.pointerenter={@pointed = if event.touch { none } else { square }}
+          on.pointerdown={press(square, event)}
+          on.click={click(square, event)}
+        />
       }
     }
   </div>
-}
-
-view Cell(square: Square, piece: Piece?) {
-  corner = corner_of(square.area())
-
-  <button
-    class="spot"
-    aria-label="{square.name()}, {piece?.shape.label else "empty"}"
-    style.left="{100.0 * corner.x / layout.width}%"
-    style.top="{100.0 * corner.y / layout.height}%"
-    style.width="{100.0 * square_size / layout.width}%"
-    on.pointerenter={@pointed = if event.touch { none } else { square }}
-    on.click={editor.use_tool(square)}
-  ></button>
 }

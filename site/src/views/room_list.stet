@@ -128,7 +128,7 @@ view Card(room: Room, title: Str, is_current: Bool, children: view(), on.choose)
   >
     // Another tab may change the room while it's listed.
     <canvas
-      key={(room.floor, room.decor())}
+      key={(copy room.floor, room.decor())}
       aria-hidden="true"
       on.mount={await draw_thumbnail(element, room)}
     ></canvas>

@@ -84,6 +84,7 @@ view Palette(decor: Int) {
             on.change={editor.choose_tool(tool)}
           />
           match tool {
+            :move => { <Icon name={icons.move}/>"Move" }
             :remove => { <Icon name={icons.eraser}/>"Remove" }
             :add(shape) => { <Sample shape={shape} decor={decor}/>{caption(shape)} }
           }
@@ -101,6 +102,7 @@ view Palette(decor: Int) {
 
 fn tool_name(tool: Tool) -> Text {
   match tool {
+    :move => "Move"
     :remove => "Remove"
     :add(shape) => "Add a {shape_name(shape)}"
   }

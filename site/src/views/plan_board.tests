@@ -1,0 +1,100 @@
+import test_tabs { BrowserTab, css }
+import ../helpers {
+  build_first_spark, cell, color_on, contents, finish_first_spark, listed, new_room, open_listed,
+  open_on_phone, open_party, put_down, said, standing,
+}
+
+with test_tabs
+
+const table_and_cat = "table on B2 to C3; cat on F3"
+
+fn furnish(tab: BrowserTab) {
+  new_room(tab)
+  put_down(tab, "table", "B2")
+  put_down(tab, "cat", "F3")
+}
+
+test "a piece that's dragged makes a draft, which is still there after a reload" {
+  set_time_limit(120s)
+  tab = open_party()
+  build_first_spark(tab)
+  finish_first_spark(tab)
+  tab.drag(cell("E3"), cell("D3"))
+  tab.reload()
+  expect listed(tab, "My rooms") == ["First Spark: Draft"]
+  open_listed(tab, "My rooms", 1)
+  expect contents(tab) == "rug on B3; paper scrap on D3; guest on H3" and standing(tab) == "Draft"
+}
+
+test "a piece is moved by the square that it's held by, and a refused move changes nothing" {
+  set_time_limit(120s)
+  tab = open_party()
+  furnish(tab)
+  for (to, reason) in [
+    (cell("G4"), "That would overlap the cat on F3."),
+    (cell("A4"), "That would leave the floor."),
+    (css("#status"), "That would leave the floor."),
+  ] {
+    tab.drag(cell("C3"), to)
+    expect said(tab) == reason and contents(tab) == table_and_cat
+  }
+
+  tab.click("Move")
+  tab.click(cell("C3"))
+  expect said(tab) == "Where should the table on B2 to C3 go?"
+  tab.click(cell("F3"))
+  expect said(tab) == "That would overlap the cat on F3."
+  for square in ["C3", "C3", "C3", "D4"] { tab.click(cell(square)) }
+  expect contents(tab) == "table on C3 to D4; cat on F3"
+  for _ in 0..2 { tab.click("Undo") }
+  expect contents(tab) == "table on B2 to C3"
+}
+
+test "a finger drags a piece at once, an unsteady tap is one tap, and an interrupted drag is none" {
+  set_time_limit(120s)
+  tab = open_on_phone(390, 844)
+  furnish(tab)
+  for is_interrupted in [true, false] {
+    expect contents(tab) == table_and_cat
+    tab.finger_down(cell("F3"), 18.0, 18.0)
+    for square in ["F4", "F5"] { tab.finger_move(cell(square), 18.0, 18.0) }
+    if is_interrupted { tab.cancel_touch() } else { tab.finger_up() }
+  }
+
+  expect contents(tab) == "table on B2 to C3; cat on F5"
+  tab.tap("Move")
+  for wobble in [0.0, 8.0, 13.0] {
+    tab.finger_down(cell("F5"), 6.0, 18.0)
+    tab.finger_move(cell("F5"), 6.0 + wobble, 18.0)
+    tab.finger_up()
+    expect said(tab) == "Where should the cat on F5 go?"
+    tab.tap(cell("F5"))
+  }
+}
+
+test "the mouse shows where a piece would go, and leaves no trace" {
+  set_time_limit(120s)
+  tab = open_party()
+  furnish(tab)
+  bare = color_on(tab, "H5", dy: -38.0)
+  tab.hover(cell("H5"))
+  expect color_on(tab, "H5", dy: -38.0) == allowed_color
+  tab.click("Add a ribbon, 3 across")
+  expect color_on(tab, "H5", dy: -38.0) == bare
+  tab.hover(cell("H5"))
+  expect color_on(tab, "H5", dy: -38.0) == refused_color and contents(tab) == table_and_cat
+}
+
+test "a piece that's dragged away and back again isn't also clicked" {
+  set_time_limit(120s)
+  tab = open_party()
+  furnish(tab)
+  tab.click("Remove")
+  tab.hover(cell("F3"))
+  tab.pointer_down()
+  for square in ["H3", "F3"] { tab.point_at(cell(square), 30.0, 30.0) }
+  tab.pointer_up()
+  expect contents(tab) == table_and_cat
+  tab.click(cell("F3"))
+  expect contents(tab) == "table on B2 to C3"
+}
