@@ -185,6 +185,10 @@ dialog { background: var(--panel); color: var(--cream); }
 dialog header { display: flex; align-items: center; justify-content: space-between; }
 dialog h2 { margin: 0; font-size: 1.4rem; font-weight: 700; }
 
+.link-dialog { width: min(480px, 100vw - 24px); max-width: none; overflow-wrap: anywhere; }
+.link-dialog p { color: var(--cream); }
+.link-dialog button { width: 100%; min-height: 42px; }
+
 .help { width: min(800px, 100vw - 24px); max-width: none; }
 .help p { color: var(--cream); }
 .help h3 { margin: 0; color: var(--gold); font-size: 1rem; }
@@ -235,8 +239,10 @@ dialog h2 { margin: 0; font-size: 1.4rem; font-weight: 700; }
   list-style: none;
 }
 
-.rooms li { margin: 0; }
-.room-card { flex-direction: column; gap: 6px; width: 100%; height: 100%; padding: 6px 6px 10px; }
+.rooms li { display: flex; flex-direction: column; gap: 4px; min-width: 0; margin: 0; }
+.rooms li .buttons { gap: 4px; }
+.rooms li .buttons button { min-height: 40px; font-size: 0.8rem; }
+.room-card { flex: 1; flex-direction: column; gap: 6px; width: 100%; height: auto; padding: 6px 6px 10px; }
 .rooms [aria-current="true"] { box-shadow: 0 0 0 2px var(--gold); }
 .rooms canvas { aspect-ratio: 784 / 636; border-radius: 8px; }
 .rooms .name { font-size: 0.75rem; white-space: normal; overflow-wrap: anywhere; }

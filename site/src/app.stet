@@ -1,12 +1,14 @@
 // A puzzle in which a rubbed balloon sends its charge across a room, to make a guest's hair stand
 // up.
 import icons { Icon }
+import router
 import ./editor
 import ./keys
 import ./play
 import ./replay { Replay }
 import ./rules/game { Game }
 import ./rules/rooms { Room }
+import ./shelf
 import ./sound
 import ./views/board { Board }
 import ./views/help { Help }
@@ -14,6 +16,7 @@ import ./views/panels { Actions, Goal, Ledger }
 import ./views/results { Victory }
 import ./views/room_list { RoomList }
 import ./views/rub_pad { RubPad }
+import ./views/sending { LinkDialog }
 import ./views/workshop { Workshop }
 import ./words
 
@@ -39,6 +42,17 @@ live status = if play.playing is none {
   "Crackle…"
 }
 
+// A link leaves the address once it's read, or a reload would bring back a room that was deleted.
+task follow_link {
+  run while not shelf.is_loading and router.fragment() != ""
+  restart on router.fragment()
+
+  @is_choosing_room = false
+  @is_reading_help = false
+  play.open_link(router.fragment())
+  router.replace("/")
+}
+
 view Page() {
   <div class="party dark" on.keydown={keys.press(event)}>
     <header>
@@ -60,6 +74,7 @@ view Page() {
     if editor.made is some(made) { <Workshop made={made}/> } else { <Playroom/> }
     if @is_reading_help { <Help on.close={@is_reading_help = false}/> }
     if @is_choosing_room { <RoomList on.close={@is_choosing_room = false}/> }
+    <LinkDialog/>
   </div>
 }
 

@@ -2,9 +2,10 @@ import test_tabs { BrowserTab, TestColor, becomes_true, css, open_blank_tab, rol
 import ./art/layout { Point, center_of }
 import ./rules/rooms { placement }
 
-pub fn open_party() -> BrowserTab {
-  tab = open_blank_tab()
-  tab.visit("/")
+// Tabs share what's saved only if they're in the same browser.
+pub fn open_party(address: Str = "/", browser: Str = "tab") -> BrowserTab {
+  tab = open_blank_tab(browser: browser)
+  tab.visit(address)
   tab.set_frame_rate(10)
   tab
 }
@@ -152,4 +153,13 @@ pub fn finish_first_spark(tab: BrowserTab) {
   tab.click("Try it")
   play_move(tab, -12, "B3")
   tab.click("Back to building")
+}
+
+// Presses Copy link, and returns the link's path and fragment.
+pub fn link_from(tab: BrowserTab) -> Text {
+  tab.click("Copy link")
+  link = tab.value("Link")
+  expect tab.copied() == link
+  tab.click("Done")
+  "/#{link.cut('#').1 else panic("the link holds nothing")}"
 }

@@ -6,6 +6,7 @@ import ./rules/design { Design }
 import ./rules/game { Cloth, Game }
 import ./rules/grid { Square }
 import ./rules/hints { hint_for }
+import ./rules/link { from_fragment }
 import ./rules/progress { Progress }
 import ./rules/rooms { Room }
 import ./rules/things { Thing, total_charge }
@@ -14,7 +15,7 @@ import ./sound
 import ./words { Notice }
 
 // Which room is open: one of the sixteen, or one on the shelf.
-pub type Visit = party(index: Int) | editing(id: Text) | trying(id: Text)
+pub type Visit = party(index: Int) | editing(id: Text) | trying(id: Text) | friend(id: Text)
 
 pub var visit = Visit.party(0)
 pub var attempt = rooms.all[0].start()
@@ -78,6 +79,16 @@ task resume { go_home() }
 pub fn go_home() { enter(rooms.all.find_where(it => stars_in(it) == 0) else 0) }
 
 pub fn enter(index: Int) { begin(:party(index), rooms.all[index]) }
+
+// The hints are this link's, even if the room was first received with others.
+pub fn open_link(fragment: Str) {
+  if from_fragment(fragment) is some(made) {
+    begin(:friend(shelf.receive(made)), made.room())
+  } else {
+    go_home()
+    @notice = :damaged_link
+  }
+}
 
 // The game stays where it is, out of sight, until the next one begins.
 pub fn visit_editor(id: Str) {
@@ -171,6 +182,7 @@ fn record_win(played: Room, game: Game) {
   match @visit {
     :party(_) => @saved.change(it => it.record(played, game))
     :trying(id) => shelf.record_my_win(id, game)
+    :friend(id) => shelf.record_gift_win(id, game)
     :editing(_) => panic("nothing is played in the editor")
   }
 }

@@ -4,11 +4,17 @@ import page
 import storage
 import ./rules/design { Design }
 import ./rules/game { Game }
+import ./rules/gift { Gift, key_of }
 
 live my_records = storage.records<Design>("my-rooms")
+live gift_records = storage.records<Gift>("friends-rooms")
 
+pub live is_loading = @my_records.is_loading or @gift_records.is_loading
 pub live my_ids = @my_records.all.keys().sorted()
 
+pub live gift_ids = @gift_records.all.keys().sorted_by(id => (gift(id)?.number else 0, copy id))
+
+pub fn gift(id: Str) -> Gift? { @gift_records.all.get(id) }
 pub fn mine(id: Str) -> Design? { @my_records.all.get(id) }
 
 // Returns its id, which begins with a count so that the list is in the order of making. The rest
@@ -27,4 +33,21 @@ pub fn record_my_win(id: Str, game: Game) {
   proved require game.is_won()
 
   @my_records.change(id, it => it.record_win(game))
+}
+
+// Adds a friend's room unless it's there already, and returns its id. Two tabs that open a link at
+// the same moment choose the same id.
+pub fn receive(made: Design) -> Text {
+  proved require not made.is_draft()
+
+  id = key_of(made)
+  latest = @gift_records.all.map((_, other) => other.number).max() else 0
+  if gift(id) is none { @gift_records.set(id, Gift(made, latest + 1)) }
+  id
+}
+
+pub fn record_gift_win(id: Str, game: Game) {
+  proved require game.is_won()
+
+  @gift_records.change(id, it => it.record_win(game))
 }

@@ -7,7 +7,12 @@ import ./rules/rooms { Room }
 import ./rules/things { Thing, max_charge }
 
 // Something to tell the player about the last thing that they did.
-pub type Notice = refused(Refusal) | balloon_is_full | hint(Hint) | draft_has_no_hints
+pub type Notice =
+  | refused(Refusal)
+  | balloon_is_full
+  | hint(Hint)
+  | draft_has_no_hints
+  | damaged_link
 
 pub fn signed(charge: Int) -> Text {
   if charge < 0 { "−{-charge}" } else if charge > 0 { "+{charge}" } else { "0" }
@@ -51,6 +56,8 @@ pub fn status(room: Room, game: Game, notice: Notice?, looked_at: Thing?) -> Tex
       "Hint: the way I know goes differently. Undo {placements} and ask again."
     }
     some(:draft_has_no_hints) => "A draft has no hints. They'll follow your own win."
+    some(:damaged_link) =>
+      "That link is damaged, so its room can't be opened. Ask your friend to send it again."
     some(:refused(:already_won)) | none => looked_at.map(introduce) else next_step(game)
   }
 }

@@ -32,6 +32,7 @@ pub view Goal() {
         match play.visit {
           :party(index) => "Room {index + 1} of {rooms.all.size}"
           :editing(_) | :trying(_) => "My room"
+          :friend(_) => "From a friend"
         }
       </p>
       <h2>{room.name}</h2>

@@ -5,6 +5,7 @@ import ../play
 import ../rules/design { max_par }
 import ../rules/progress { max_stars, stars_for }
 import ../rules/rooms
+import ./sending { CopyLink }
 
 pub view Stars(count: Int) {
   <span class="stars" role="img" aria-label={count.with_noun("star", "stars")}>
@@ -23,6 +24,7 @@ pub view Victory(on.show_rooms) {
     match play.visit {
       :party(index) => <PartyWin next={index + 1} on.show_rooms={on.show_rooms()}/>
       :editing(id) | :trying(id) => <MakersWin id={id}/>
+      :friend(_) => <FriendsWin on.show_rooms={on.show_rooms()}/>
     }
   </section>
 }
@@ -63,5 +65,26 @@ view MakersWin(id: Str) {
   <div class="buttons">
     <button on.click={play.play_again()}>"Play again"</button>
     <button class="primary" autofocus on.click={editor.open(id)}>"Back to building"</button>
+  </div>
+  if play.tried is some(made) { <CopyLink made={made}/> }
+}
+
+// The par is only the maker's best, so there may always be a shorter way.
+view FriendsWin(on.show_rooms) {
+  <Stars count={stars_for(@placements, @par)}/>
+  <h2>"Hair-raising!"</h2>
+  <p>
+    {@feat}
+    if @placements < @par {
+      "You beat the maker, who took {@par}!"
+    } else if @placements == @par {
+      "So did its maker."
+    } else {
+      "Its maker did it in {@par}."
+    }
+  </p>
+  <div class="buttons">
+    <button on.click={play.play_again()}>"Play again"</button>
+    <button class="primary" autofocus on.click={on.show_rooms()}>"More rooms"</button>
   </div>
 }

@@ -14,16 +14,19 @@ import ../rules/rooms { Room }
 import ../shelf
 import ../words
 import ./results { Stars }
+import ./sending { CopyLink }
 
 table Section | label: Str {
   party       | "The party"
   mine        | "My rooms"
+  friends     | "From friends"
 }
 
 fn section_of(visit: Visit) -> Section {
   match visit {
     :party(_) => :party
     :editing(_) | :trying(_) => :mine
+    :friend(_) => :friends
   }
 }
 
@@ -48,7 +51,9 @@ pub view RoomList(on.close) {
 
   fn toggle_copying() {
     @is_copying = not @is_copying
-    if @is_copying and @section == :mine and shelf.my_ids.is_empty() { @section = :party }
+    is_empty = (@section == :mine and shelf.my_ids.is_empty())
+      or (@section == :friends and shelf.gift_ids.is_empty())
+    if @is_copying and is_empty { @section = :party }
   }
 
   <dialog.Dialog class="rooms" aria-label="Choose a room" on.close={on.close()}>
@@ -111,6 +116,30 @@ pub view RoomList(on.close) {
                 >
                   <span class="par">{words.par_or_draft(room)}</span>
                 </Card>
+                <div class="buttons"><CopyLink made={made}/></div>
+              </li>
+            }
+          </ol>
+        }
+        :friends => {
+          if shelf.gift_ids.is_empty() {
+            <p class="empty">"When you open a friend's link, their room is kept here."</p>
+          }
+          <ol>
+            for id in shelf.gift_ids {
+              gift = shelf.gift(id) else continue
+              room = gift.made.room()
+              <li>
+                <Card
+                  room={room}
+                  title={room.name}
+                  is_current={play.visit == :friend(id)}
+                  on.choose={choose(:friend(id), room)}
+                >
+                  <span class="par">{words.par_or_draft(room)}</span>
+                  <Stars count={gift.stars()}/>
+                </Card>
+                <div class="buttons"><CopyLink made={gift.made}/></div>
               </li>
             }
           </ol>

@@ -11,6 +11,7 @@ import ../rules/pieces { Piece, Shape }
 import ../rules/things { max_charge }
 import ../words { par_or_draft, signed }
 import ./plan_board { PlanBoard }
+import ./sending { CopyLink }
 
 pub view Workshop(made: Design) {
   <main>
@@ -28,6 +29,7 @@ pub view Workshop(made: Design) {
         <button class="primary" on.click={editor.try_it()}>
           <Icon name={icons.play}/>"Try it"
         </button>
+        <CopyLink made={made}/>
       </div>
     </div>
   </main>

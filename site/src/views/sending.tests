@@ -1,0 +1,149 @@
+import test_tabs { BrowserTab, css }
+import ../helpers {
+  build_first_spark, cell, contents, copy_listed, fill_in, finish_first_spark, link_from, listed,
+  new_room, open_listed, open_party, play_move, put_down, said, score, show_list, standing,
+}
+import ../rules/helpers as rules { first_spark_json, fragment_holding, tampered }
+
+with test_tabs
+
+const first_spark_link = "/#{fragment_holding(first_spark_json)}"
+
+fn stars_in(tab: BrowserTab, list: Str) -> Int {
+  show_list(tab, list)
+  count = tab.count(css(".rooms .earned"))
+  expect tab.is_visible("0 of 48 stars")
+  tab.click("Close")
+  count
+}
+
+test "a friend with nothing saved gets the room and its hint, and keeps stars apart from the 48" {
+  set_time_limit(180s)
+  maker = open_party()
+  build_first_spark(maker)
+  expect not maker.is_visible("Copy link")
+  finish_first_spark(maker)
+  link = link_from(maker)
+  expect link == first_spark_link
+
+  friend = open_party(address: link, browser: "friend")
+  expect friend.texts(css(".goal hgroup > *, .score dt"))
+    == ["From a friend", "First Spark", "Sam's charge", "Placements"]
+  expect score(friend) == ["0 goal 2", "0 par 1"] and not friend.is_visible("Back to building")
+  friend.click("Hint")
+  expect said(friend) == "Hint: rub the balloon to −12, and set it on B3."
+  play_move(friend, -12, "B3")
+  expect friend.name_of(css(".victory .stars")) == "3 stars"
+  expect friend.texts(css(".victory p")) == ["You did it in 1 placement. So did its maker."]
+
+  friend.visit(link)
+  expect score(friend) == ["0 goal 2", "0 par 1"]
+  friend.reload()
+  expect listed(friend, "From friends") == ["First Spark: Par 1"]
+    and listed(friend, "My rooms") == []
+  expect stars_in(friend, "From friends") == 3 and stars_in(friend, "The party") == 0
+}
+
+test "a new link has the new name, and one that was sent doesn't change" {
+  set_time_limit(180s)
+  tab = open_party()
+  build_first_spark(tab)
+  finish_first_spark(tab)
+  first = link_from(tab)
+  fill_in(tab, "Room's name", "<b>Zoë & 100%</b> #1?")
+  renamed = link_from(tab)
+  tab.drag(cell("E3"), cell("D3"))
+  expect not tab.is_visible("Copy link")
+  for (link, name) in [(renamed, "<b>Zoë & 100%</b> #1?"), (first, "First Spark")] {
+    tab.visit(link)
+    expect tab.texts(css(".goal h2")) == [name]
+      and contents(tab) == "paper scrap on E3; guest on H3"
+  }
+
+  expect listed(tab, "From friends") == ["<b>Zoë & 100%</b> #1?: Par 1", "First Spark: Par 1"]
+  expect listed(tab, "My rooms") == ["<b>Zoë & 100%</b> #1?: Draft"]
+}
+
+test "a friend who takes fewer placements is told that they beat the maker" {
+  set_time_limit(180s)
+  maker = open_party()
+  copy_listed(maker, "The party", 6)
+  maker.click("Try it")
+  for (charge, square) in [(-12, "A2"), (-8, "A2"), (-12, "F1")] {
+    play_move(maker, charge, square)
+  }
+
+  friend = open_party(address: link_from(maker), browser: "friend")
+  for (charge, square) in [(-8, "A2"), (-12, "F1")] { play_move(friend, charge, square) }
+  expect friend.texts(css(".victory p"))
+    == ["You did it in 2 placements. You beat the maker, who took 3!"]
+  expect stars_in(friend, "From friends") == 3
+  expect listed(friend, "From friends") == ["Mind the Radiator: Par 3"]
+}
+
+test "two scraps side by side play the same through a link" {
+  set_time_limit(180s)
+  tab = open_party()
+  new_room(tab)
+  for (piece, square) in [
+    ("paper scrap", "E3"), ("guest", "H3"), ("paper scrap", "D3"), ("rug", "B3"),
+  ] {
+    put_down(tab, piece, square)
+  }
+
+  tab.click("Try it")
+  for is_maker in [true, false] {
+    play_move(tab, -12, "B3")
+    expect contents(tab)
+      == "paper scrap on D3 with −4; paper scrap on G3 with −2; guest on H3 with −2; your balloon on B3 with −4"
+    if is_maker { tab.visit(link_from(tab)) }
+  }
+}
+
+test "the same room with another win is listed once, but gives the hints of the link that's opened" {
+  set_time_limit(120s)
+  tab = open_party(address: first_spark_link)
+  tab.visit("/#{tampered("-12", "10")}")
+  tab.click("Hint")
+  expect said(tab) == "Hint: rub the balloon to +10, and set it on B3."
+  show_list(tab, "From friends")
+  expect link_from(tab) == first_spark_link
+}
+
+test "a copy of a friend's room is a draft of my own, and editing it leaves theirs alone" {
+  set_time_limit(120s)
+  tab = open_party(address: first_spark_link)
+  copy_listed(tab, "From friends", 1)
+  put_down(tab, "cat", "A1")
+  expect standing(tab) == "Draft" and tab.value("Guest's name") == "Sam"
+  open_listed(tab, "From friends", 1)
+  expect contents(tab) == "paper scrap on E3; guest on H3" and score(tab)[1] == "0 par 1"
+}
+
+test "a damaged link says so, saves nothing, and leaves the usual game to play" {
+  set_time_limit(180s)
+  tab = open_party(address: first_spark_link)
+  tab.store(:local, "progress", `{"best":{"First Spark":1}}`)
+  win = `{"square":{"x":1,"y":2},"charge":-12}`
+  whole = fragment_holding(first_spark_json)
+  for fragment in [
+    whole[..whole.size / 2],
+    tampered(`"goal":2`, `"goal":12`),
+    tampered(`"x":4`, `"x":7`),
+    tampered(`"pieces":[`, `"pieces":[{"shape":"balloon","x":0,"y":0,"charge":13},`),
+    tampered(win, "{win},{win}"),
+    "room=%E0%A4%A",
+    fragment_holding("[".repeat(20_000)),
+  ] {
+    other = open_party(address: "/#{fragment}")
+    expect said(other).starts_with("That link is damaged") and other.is_visible("Room 2 of 16")
+    other.close()
+  }
+
+  tab.visit("/#room=")
+  expect said(tab).starts_with("That link is damaged")
+  expect tab.stored(:local, "progress") == `{"best":{"First Spark":1}}`
+  expect listed(tab, "From friends") == ["First Spark: Par 1"] and listed(tab, "My rooms") == []
+  play_move(tab, -10, "A3")
+  expect tab.is_visible("Hair-raising!")
+}
