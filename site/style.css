@@ -189,6 +189,11 @@ dialog h2 { margin: 0; font-size: 1.4rem; font-weight: 700; }
 .link-dialog p { color: var(--cream); }
 .link-dialog button { width: 100%; min-height: 42px; }
 
+dialog.confirm { overflow-wrap: anywhere; }
+dialog.confirm p { color: var(--cream); }
+button.danger { background: #c62f3b; }
+button.danger:enabled:hover { background: #dc3440; }
+
 .help { width: min(800px, 100vw - 24px); max-width: none; }
 .help p { color: var(--cream); }
 .help h3 { margin: 0; color: var(--gold); font-size: 1rem; }
@@ -243,6 +248,7 @@ dialog h2 { margin: 0; font-size: 1.4rem; font-weight: 700; }
 .rooms li .buttons { gap: 4px; }
 .rooms li .buttons button { min-height: 40px; font-size: 0.8rem; }
 .room-card { flex: 1; flex-direction: column; gap: 6px; width: 100%; height: auto; padding: 6px 6px 10px; }
+.rooms .buttons .delete:not(:only-child) { flex: 0 0 44px; }
 .rooms [aria-current="true"] { box-shadow: 0 0 0 2px var(--gold); }
 .rooms canvas { aspect-ratio: 784 / 636; border-radius: 8px; }
 .rooms .name { font-size: 0.75rem; white-space: normal; overflow-wrap: anywhere; }

@@ -2,6 +2,7 @@
 // up.
 import icons { Icon }
 import router
+import widgets/dialog
 import ./editor
 import ./keys
 import ./play
@@ -27,6 +28,9 @@ claim before play.record_win(_, _) { Game.place returned _ }
 // There's no other way to save one, or to begin a game. The shelf's rooms are kept apart, as files.
 claim never uses Storage.set except [play.record_win, sound.toggle, Storage.set_file]
 claim never uses Game.new except [Room.start]
+
+// A room is deleted only when the player has said yes.
+claim before shelf.delete(_) { dialog.confirm returned true }
 
 // What's played back is the reaction that the placement really set off.
 claim before Replay.new(shown) {
@@ -75,6 +79,7 @@ view Page() {
     if @is_reading_help { <Help on.close={@is_reading_help = false}/> }
     if @is_choosing_room { <RoomList on.close={@is_choosing_room = false}/> }
     <LinkDialog/>
+    <dialog.ConfirmDialog/>
   </div>
 }
 

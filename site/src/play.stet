@@ -80,6 +80,10 @@ pub fn go_home() { enter(rooms.all.find_where(it => stars_in(it) == 0) else 0) }
 
 pub fn enter(index: Int) { begin(:party(index), rooms.all[index]) }
 
+pub fn is_visiting(id: Str) -> Bool {
+  @visit is :editing(open_id) | :trying(open_id) | :friend(open_id) and open_id == id
+}
+
 // The hints are this link's, even if the room was first received with others.
 pub fn open_link(fragment: Str) {
   if from_fragment(fragment) is some(made) {

@@ -51,3 +51,8 @@ pub fn record_gift_win(id: Str, game: Game) {
 
   @gift_records.change(id, it => it.record_win(game))
 }
+
+// My rooms and my friends' never have the same id.
+pub fn delete(id: Str) {
+  if mine(id) is none { @gift_records.remove(id) } else { @my_records.remove(id) }
+}

@@ -111,12 +111,12 @@ pub view RoomList(on.close) {
                 <Card
                   room={room}
                   title={room.name}
-                  is_current={play.visit == :editing(id) or play.visit == :trying(id)}
+                  is_current={play.is_visiting(id)}
                   on.choose={choose(:editing(id), room)}
                 >
                   <span class="par">{words.par_or_draft(room)}</span>
                 </Card>
-                <div class="buttons"><CopyLink made={made}/></div>
+                <CardButtons id={id} made={made}/>
               </li>
             }
           </ol>
@@ -133,13 +133,13 @@ pub view RoomList(on.close) {
                 <Card
                   room={room}
                   title={room.name}
-                  is_current={play.visit == :friend(id)}
+                  is_current={play.is_visiting(id)}
                   on.choose={choose(:friend(id), room)}
                 >
                   <span class="par">{words.par_or_draft(room)}</span>
                   <Stars count={gift.stars()}/>
                 </Card>
-                <div class="buttons"><CopyLink made={gift.made}/></div>
+                <CardButtons id={id} made={gift.made}/>
               </li>
             }
           </ol>
@@ -164,6 +164,30 @@ view Card(room: Room, title: Str, is_current: Bool, children: view(), on.choose)
     <span class="name">{title}</span>
     children()
   </button>
+}
+
+view CardButtons(id: Str, made: Design) {
+  <div class="buttons">
+    <CopyLink made={made}/>
+    <button class="delete" aria-label="Delete {made.name}" on.click={ask_to_delete(id, made.name)}>
+      <Icon name={icons.trash_2}/>
+      if made.is_draft() { "Delete" }
+    </button>
+  </div>
+}
+
+action ask_to_delete(id: Text, name: Text) {
+  skip if running
+
+  if await dialog.confirm(
+    "Delete “{name}”?",
+    detail: "This can't be undone. Any link that's been sent will still work.",
+    accept: "Delete",
+    is_destructive: true,
+  ) {
+    shelf.delete(id)
+    if play.is_visiting(id) { play.go_home() }
+  }
 }
 
 fn draw_thumbnail(canvas: HTMLCanvasElement, room: Room) {
