@@ -79,6 +79,7 @@ canvas { display: block; width: 100%; }
 
 .spot.taken { cursor: grab; touch-action: none; }
 .spot:focus-visible { outline: 3px solid white; outline-offset: -3px; }
+.workshop .spot:focus-visible { outline-color: var(--night); }
 
 #status { min-height: 3em; color: var(--cream); margin: 14px 0 0; font-size: 1.1rem; text-align: center; }
 

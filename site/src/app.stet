@@ -4,6 +4,7 @@ import icons { Icon }
 import router
 import widgets/dialog
 import ./editor
+import ./editor_keys
 import ./keys
 import ./play
 import ./replay { Replay }
@@ -58,7 +59,12 @@ task follow_link {
 }
 
 view Page() {
-  <div class="party dark" on.keydown={keys.press(event)}>
+  <div
+    class="party dark"
+    on.keydown={
+      if play.visit is :editing(_) { editor_keys.press(event) } else { keys.press(event) }
+    }
+  >
     <header>
       <h1><span>"Static"</span>" at the Party"</h1>
       <button class="ghost" aria-label="Rooms" on.click={@is_choosing_room = true}>

@@ -58,6 +58,11 @@ pub fn choose_tool(chosen: Tool) {
   put_back()
 }
 
+pub fn step_tool(steps: Int) {
+  index = tools.find(@tool) else panic("every tool is listed")
+  choose_tool(tools[(index + steps).floor_mod(tools.size)])
+}
+
 pub fn set_balloon_charge(charge: Charge) {
   @balloon_charge = charge
   choose_tool(:add(:balloon))
@@ -99,6 +104,7 @@ pub fn put_back() {
 }
 
 pub fn remove_at(square: Square) {
+  put_back()
   if piece_on(square) is some(piece) {
     apply(:remove(piece))
   } else {

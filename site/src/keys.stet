@@ -28,7 +28,6 @@ pub live commands: List<Command<Action>> = [
 var listener = shortcuts.Listener()
 
 pub fn press(event: KeyEvent) {
-  if play.visit is :editing(_) { return }
   chosen = @listener.press(event, @commands) else return
   match chosen {
     :rub_wool => play.rub(:wool)

@@ -1,7 +1,10 @@
 import icons { Icon }
 import widgets/dialog
 import widgets/shortcuts
+import ../editor_keys
 import ../keys
+import ../play
+import ../rules/design { max_par }
 import ../rules/things { max_charge }
 
 pub view Help(on.close) {
@@ -12,6 +15,7 @@ pub view Help(on.close) {
         <Icon name={icons.x}/>
       </button>
     </header>
+    if play.visit is :editing(_) { <BuildingHelp/> }
     <p>
       "Get enough charge to the guest to make their hair stand up. Either sign will do. "
       "Winning in par earns three stars."
@@ -46,6 +50,17 @@ pub view Help(on.close) {
     <shortcuts.Sheet commands={keys.commands}/>
     <p>"Enter sets the balloon on the square that you've chosen."</p>
   </dialog.Dialog>
+}
+
+view BuildingHelp() {
+  <h3>"Making a room"</h3>
+  <p>
+    "Choose a piece and then a square, or drag a piece to move it. "
+    "Win the room in {max_par} placements or fewer, and it gets a par and a link to send."
+  </p>
+  <shortcuts.Sheet commands={editor_keys.commands}/>
+  <p>"Enter puts the piece on the square that you've chosen."</p>
+  <h3>"Playing it"</h3>
 }
 
 view Rule(title: Str, children: view()) {

@@ -8,7 +8,7 @@ import ../art/scene { draw_room }
 import ../editor
 import ../editor_words { describe_piece }
 import ../rules/design { Design }
-import ../rules/grid { Square, columns, rows }
+import ../rules/grid { Square, columns, rows, square_at }
 import ../rules/pieces { Piece }
 import ../rules/plan { Plan, carried }
 import ./animation { animate }
@@ -20,6 +20,9 @@ const refused_color = "#dc3440"
 
 // The square on which the tool's effect is previewed. A finger gets no preview, which would linger.
 var pointed: Square? = none
+
+// The one square at which Tab stops.
+var cursor = Square { x: 0, y: 0 }
 
 live room = editor.made?.room()
 
@@ -60,6 +63,17 @@ fn draw_preview(pen: Pen, plan: Plan, piece: Piece?, square: Square, decor: Int,
 fn fits(take plan: Plan, piece: Piece) -> Bool {
   plan.add(piece) catch _ { return false }
   true
+}
+
+pub fn focused_square() -> Square? {
+  if Window.find(".spot:focus", "").is_empty() { none } else { @cursor }
+}
+
+// If the focus is elsewhere, it comes back to where it last was on the floor.
+pub fn move_focus(dx: Int, dy: Int) {
+  if focused_square() is some(from) { @cursor = square_at(from.x + dx, from.y + dy) else from }
+  @pointed = @cursor
+  Window.focus_match(".spot", @cursor.y * columns + @cursor.x)
 }
 
 // A piece can be dragged with any tool.
@@ -126,6 +140,9 @@ pub view PlanBoard(made: Design) {
           square={square}
           class.taken={piece is not none}
           aria-label="{square.name()}, {piece?.shape.label else "empty"}"
+          tabindex={if square == @cursor { 0 } else { -1 }}
+          on.focus={@cursor = square}
+          on.blur={if @pointed == square { @pointed = none }}
           on.pointerenter={@pointed = if event.touch { none } else { square }}
           on.pointerdown={press(square, event)}
           on.click={click(square, event)}

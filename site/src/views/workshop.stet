@@ -14,7 +14,7 @@ import ./plan_board { PlanBoard }
 import ./sending { CopyLink }
 
 pub view Workshop(made: Design) {
-  <main>
+  <main class="workshop">
     <Details made={made}/>
     <div class="stage">
       <PlanBoard made={made}/>
@@ -75,7 +75,12 @@ view NameField(label: Str, name: Str, is_guest: Bool) {
 
 view Palette(decor: Int) {
   <section class="panel">
-    <div class="tools" role="radiogroup" aria-label="Pieces and tools">
+    <div
+      class="tools"
+      role="radiogroup"
+      aria-label="Pieces and tools"
+      on.keydown={if event.key.starts_with("Arrow") { event.stop_propagation() }}
+    >
       for index, tool in editor.tools key index {
         <label>
           <input
