@@ -97,10 +97,12 @@ canvas { display: block; width: 100%; }
 }
 
 .goal hgroup { grid-area: name; }
+.goal, #status { overflow-wrap: anywhere; }
 .goal hgroup p { color: var(--gold); font-size: 0.875rem; font-weight: 700; }
 #portrait { grid-area: portrait; aspect-ratio: 1; border-radius: 14px; background: #fbecd2; }
 .score { grid-area: score; display: flex; flex-direction: column; gap: 8px; }
 .score > div { display: block; }
+.score > div:last-child, .goal hgroup p { flex: none; }
 .score dd { font-size: 1.9rem; font-weight: 700; line-height: 1.15; }
 .tip { grid-area: tip; font-size: 0.95rem; line-height: 1.4; }
 
@@ -157,7 +159,7 @@ canvas { display: block; width: 100%; }
 
 .tools { display: grid; grid-template-columns: repeat(4, minmax(0, 1fr)); gap: 6px; }
 
-.tools label {
+.party .tool {
   position: relative;
   display: flex;
   flex-direction: column;
@@ -174,24 +176,23 @@ canvas { display: block; width: 100%; }
   touch-action: manipulation;
 }
 
-.tools label:has(:checked) { background: var(--gold); color: var(--night); }
-.tools label:has(:focus-visible) { outline: 3px solid white; }
+.party .tool:has(:checked) { background: var(--gold); color: var(--night); }
+.tool:has(:focus-visible) { outline: 3px solid white; }
 .tools input[type="radio"] { position: absolute; inset: 0; width: 100%; height: 100%; margin: 0; opacity: 0; cursor: pointer; }
 .tools canvas { aspect-ratio: 132 / 96; border-radius: 9px; background: #fbecd2; }
 .tools svg { flex: 1; width: 40%; height: auto; }
 
-.party .balloon-charge { display: grid; grid-template-columns: 1fr 76px; align-items: center; margin-top: 10px; }
+.party .balloon-charge { display: grid; grid-column: 1 / -1; grid-template-columns: 1fr 76px; align-items: center; }
 
 dialog { background: var(--panel); color: var(--cream); }
 dialog header { display: flex; align-items: center; justify-content: space-between; }
 dialog h2 { margin: 0; font-size: 1.4rem; font-weight: 700; }
 
 .link-dialog { width: min(480px, 100vw - 24px); max-width: none; overflow-wrap: anywhere; }
-.link-dialog p { color: var(--cream); }
 .link-dialog button { width: 100%; min-height: 42px; }
 
 dialog.confirm { overflow-wrap: anywhere; }
-dialog.confirm p { color: var(--cream); }
+dialog:is(.confirm, .link-dialog) p { margin-top: 8px; color: var(--cream); }
 button.danger { background: #c62f3b; }
 button.danger:enabled:hover { background: #dc3440; }
 
@@ -229,7 +230,14 @@ button.danger:enabled:hover { background: #dc3440; }
 .rules p { margin: 4px 0 0; }
 
 /* It hangs from the top, so that the tabs stay put as lists of different lengths are shown. */
-.rooms { width: min(1040px, 100vw - 24px); max-width: none; margin-top: max(16px, 50dvh - 390px); }
+.rooms {
+  --top: max(16px, 50dvh - 390px);
+  width: min(1040px, 100vw - 24px);
+  max-width: none;
+  max-height: calc(100dvh - var(--top) - 16px);
+  margin-top: var(--top);
+}
+
 .rooms .toolbar { display: flex; flex-wrap: wrap; justify-content: space-between; gap: 8px 24px; }
 .rooms [role="tab"] { border-radius: 0; background: none; color: var(--lilac); }
 .rooms [role="tab"][aria-selected="true"] { border-bottom-color: var(--gold); color: var(--gold); }
@@ -268,6 +276,10 @@ button.danger:enabled:hover { background: #dc3440; }
   .tip { font-size: 0.875rem; }
   #cloths { max-width: 280px; margin-inline: auto; }
   #status { margin-top: 8px; font-size: 0.9rem; }
+  .details { gap: 4px 10px; }
+  .tools { grid-template-columns: repeat(auto-fill, minmax(52px, 1fr)); gap: 4px; }
+  .party .tool { padding: 2px; font-size: 0.65rem; }
+  .party .balloon-charge { grid-column: span 2; grid-template-columns: 1fr; gap: 0; font-size: 0.65rem; }
 }
 
 /* On a phone that's on its side, the room and its message have the whole height, and stay put while
@@ -302,4 +314,15 @@ button.danger:enabled:hover { background: #dc3440; }
   #cloths { max-width: 72svh; margin: 0 auto 6px; }
   .victory { gap: 4px; }
   .victory .stars { font-size: 1.75rem; }
+  .details { gap: 2px 6px; }
+  .details label { font-size: 0.75rem; }
+  .tools { grid-template-columns: repeat(auto-fill, minmax(52px, 1fr)); gap: 4px; }
+  .party .tool { padding: 2px; font-size: 0.65rem; }
+  .party .balloon-charge { grid-column: span 2; grid-template-columns: 1fr; gap: 0; font-size: 0.65rem; }
+}
+
+/* On most of those, the names, the goal and the par fit on one line. */
+@media (orientation: landscape) and (min-width: 740px) and (max-width: 1000px) and (max-height: 500px) {
+  .details { grid-template-columns: minmax(0, 1fr) minmax(0, 1fr) 64px 52px; }
+  .standing { order: 1; font-size: 0.8rem; }
 }

@@ -53,7 +53,7 @@ test "things that begin touching share nothing until the first placement" {
   tab = open_party()
   new_room(tab)
   put_down(tab, "guest", "F3")
-  tab.type("A new balloon's charge", "+5")
+  tab.type("Balloon's charge", "+5")
   tab.click(cell("E3"))
   put_down(tab, "cat", "D3")
   put_down(tab, "rug", "I6")

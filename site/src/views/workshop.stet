@@ -77,12 +77,12 @@ view Palette(decor: Int) {
   <section class="panel">
     <div
       class="tools"
-      role="radiogroup"
+      role="group"
       aria-label="Pieces and tools"
       on.keydown={if event.key.starts_with("Arrow") { event.stop_propagation() }}
     >
       for index, tool in editor.tools key index {
-        <label>
+        <label class="tool">
           <input
             type="radio"
             name="tool"
@@ -97,13 +97,15 @@ view Palette(decor: Int) {
           }
         </label>
       }
+      <label class="balloon-charge">
+        "Balloon's charge"
+        <select value={editor.balloon_charge} on.change={editor.set_balloon_charge(value)}>
+          for charge in -max_charge..=max_charge {
+            <option value={charge}>{signed(charge)}</option>
+          }
+        </select>
+      </label>
     </div>
-    <label class="balloon-charge">
-      "A new balloon's charge"
-      <select value={editor.balloon_charge} on.change={editor.set_balloon_charge(value)}>
-        for charge in -max_charge..=max_charge { <option value={charge}>{signed(charge)}</option> }
-      </select>
-    </label>
   </section>
 }
 

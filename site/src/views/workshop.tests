@@ -1,0 +1,74 @@
+import test_tabs { BrowserTab, css }
+import ../helpers {
+  cell, contents, copy_listed, fill_in, open_on_phone, play_move, settle, standing,
+}
+
+with test_tabs
+
+// Nothing overlaps or runs off the side, in the dialog that's open or else on the page.
+fn fits(tab: BrowserTab) -> Bool {
+  scope = if tab.count(css("dialog")) > 0 { "dialog" } else { ".party" }
+  boxes = tab.bounding_boxes(
+    css("{scope} :is(h1, h2, p, dt, dd, label, button:not(.spot), #room, #cloths, #link)")
+  )
+  (every i in 0..boxes.size { boxes[..i].all(earlier => not earlier.overlaps(boxes[i])) })
+    and not tab.overflows_horizontally(css("html, dialog, button, .panel, .tool, .buttons, .score"))
+}
+
+test "a finger alone builds, tries and sends a room, on a phone either way up" {
+  set_time_limit(240s)
+  (width, height) = each((390, 844), (844, 390))
+  tab = open_on_phone(width, height)
+  tab.tap("Rooms")
+  expect fits(tab)
+  tab.tap("New room")
+  for (piece, square) in [("rug", "B3"), ("paper scrap", "E3"), ("guest", "H3")] {
+    tab.tap("Add a {piece}")
+    tab.tap(cell(square))
+  }
+
+  tab.type("Room's name", "First Spark")
+  tab.type("Guest's name", "Sam")
+  expect contents(tab) == "rug on B3; paper scrap on E3; guest on H3" and fits(tab)
+  try_it = tab.bounding_box("Try it")
+  expect try_it.y + try_it.height <= F64(height)
+  tab.tap("Try it")
+  expect tab.is_visible("First Spark") and tab.is_visible("Sam's charge") and fits(tab)
+  for _ in 0..12 { tab.tap("Rub on wool") }
+  tab.tap("Set the balloon on B3")
+  settle(tab)
+  expect fits(tab)
+  tab.tap("Back to building")
+  expect standing(tab) == "Par 1" and fits(tab)
+  tab.tap("Copy link")
+  expect tab.copied() == tab.value("Link") and fits(tab)
+}
+
+fn misfits(tab: BrowserTab) -> List<(Int, Int)> {
+  sizes: List<(Int, Int)> = [
+    (340, 700), (390, 844), (568, 320), (740, 360), (844, 390), (1280, 800),
+  ]
+  sizes.filter(((width, height)) => {
+    tab.resize(width, height)
+    not fits(tab)
+  })
+}
+
+test "the widest names fit every screen, at every size" {
+  set_time_limit(300s)
+  tab = open_on_phone(390, 844)
+  copy_listed(tab, "The party", 1)
+  for field in ["Room's name", "Guest's name"] { fill_in(tab, field, "W".repeat(24)) }
+  tab.click("Try it")
+  expect misfits(tab) == []
+  play_move(tab, -8, "B3")
+  expect misfits(tab) == []
+  for button in ["Back to building", "Copy link"] {
+    tab.click(button)
+    expect misfits(tab) == []
+  }
+
+  tab.click("Done")
+  tab.click("Rooms")
+  expect misfits(tab) == []
+}
