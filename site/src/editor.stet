@@ -145,8 +145,9 @@ pub fn take_back() {
   var now = copy @made else return
   var earlier = copy now
   @history.undo(edit earlier)
+  was_finished = not now.is_draft()
   now.go_back_to(earlier)
-  @news = "Undone."
+  @news = words.undone(has_lost_par: was_finished and now.is_draft())
   save(now)
 }
 

@@ -24,6 +24,8 @@ test "a room is built, tried and finished, and playing doesn't change it" {
   // The renaming came before the win, and undoing it keeps the par.
   tab.click("Undo")
   expect tab.value("Guest's name") == "Alex" and standing(tab) == "Par 1"
+  for _ in 0..2 { tab.click("Undo") }
+  expect standing(tab) == "Draft" and said(tab).ends_with("so it's a draft again.")
 }
 
 test "a new goal or floor makes a draft, Undo brings the par back, and a new name keeps it" {
@@ -130,4 +132,15 @@ test "Undo never carries one room's past into another" {
   put_down(tab, "cat", "C1")
   open_listed(tab, "My rooms", 1)
   expect contents(tab) == "cat on A1" and tab.is_disabled("Undo")
+}
+
+test "random use doesn't break the editor" {
+  set_time_limit(240s)
+  tab = open_party()
+  tab.set_frame_rate(2)
+  for _ in 0..3 {
+    tab.reload()
+    copy_listed(tab, "The party", 16)
+    tab.run_random_steps(25)
+  }
 }

@@ -58,6 +58,10 @@ pub fn edited(change: Edit, has_lost_par: Bool) -> Text {
   if has_lost_par { "{deed} It's a draft again, unless you undo that." } else { deed }
 }
 
+pub fn undone(has_lost_par: Bool) -> Text {
+  if has_lost_par { "Undone. That changed the room, so it's a draft again." } else { "Undone." }
+}
+
 pub fn needs(need: Need) -> Text {
   missing = match need {
     :guest => "a guest"
