@@ -1,8 +1,8 @@
 // A room that came from a friend, with the best result that it has had here.
+import codec
 import json { Json }
 import ./design { Design }
 import ./game { Game }
-import ./link { to_fragment }
 import ./progress { stars_for }
 
 // `number` gives its place in the list.
@@ -22,8 +22,32 @@ pub fn Gift.new(take made: Design, number: Int) -> Gift {
   Gift { made, number }
 }
 
-// Rooms have the same key just when they have the same names, floor, goal and par.
-pub fn key_of(made: Design) -> Text { "{to_fragment(made.as_draft())}.{made.solution.size}" }
+// A friend's room is known by its names, floor, goal and par, and is saved under those.
+data Identity is Json { draft: Design, par: Int }
+
+fn identity_of(made: Design) -> Identity {
+  Identity { draft: made.as_draft(), par: made.solution.size }
+}
+
+pub fn key_of(made: Design) -> Text { codec.base64_url(json.encode(identity_of(made))) }
+
+// So opening or winning one can't touch a different one, even with the same name.
+pub proof fn keys_tell_rooms_apart(a: Design, b: Design) {
+  spec is_same = a.name == b.name
+    and a.guest == b.guest
+    and a.plan == b.plan
+    and a.goal == b.goal
+    and a.solution.size == b.solution.size
+
+  // The reason is that a key can be read back.
+  claim read_key(key_of(a)) == identity_of(a)
+    and read_key(key_of(b)) == identity_of(b)
+    and (key_of(a) == key_of(b)) == is_same
+}
+
+fn read_key(id: Str) -> Identity? {
+  json.try_decode<Identity>(try (try codec.from_base64_exact(id, codec.base64_url_safe)).utf8())
+}
 
 pub fn Gift.stars(self) -> Int {
   claim (result == 0) == (@best is none)

@@ -70,6 +70,10 @@ pub fn Plan.remove(edit self, piece: Piece) {
 // Slides whatever is on `from`, so that the part of it that was there lands on `to`.
 pub fn Plan.move(edit self, from: Square, to: Square) {
   claim if fails { identical(self, old self) }
+  claim if succeeds and (old self).piece_on(from) is some(lifted) {
+    carried(lifted, from, to) is some(landed)
+      and is_permutation(@pieces, (old @pieces).filter(other => other != lifted) + [landed])
+  }
 
   piece = @piece_on(from) else return
   moved = carried(piece, from, to) else fail Misfit.off_the_floor
@@ -86,6 +90,9 @@ pub fn carried(piece: Piece, from: Square, to: Square) -> Piece? {
 pub fn Plan.floor(self) -> Floor {
   // The game's claims about collisions hold for any floor that begins tidy.
   claim is_tidy(result.things, result.furniture)
+
+  // Each piece is one thing, in the order of the plan, however it touches the others.
+  claim result.things == @pieces.filter_map(piece => piece.thing())
 
   var floor = Floor {}
   for i, piece in @pieces {
