@@ -4,6 +4,8 @@ import ../helpers {
   new_room, open_listed, open_party, play_move, put_down, said, score, show_list, standing,
 }
 import ../rules/helpers as rules { first_spark_json, fragment_holding, tampered }
+import ../rules/pieces { Piece, Shape }
+import ../rules/rooms { placement }
 
 with test_tabs
 
@@ -146,4 +148,36 @@ test "a damaged link says so, saves nothing, and leaves the usual game to play" 
   expect listed(tab, "From friends") == ["First Spark: Par 1"] and listed(tab, "My rooms") == []
   play_move(tab, -10, "A3")
   expect tab.is_visible("Hair-raising!")
+}
+
+// The first room, with every square that its scrap doesn't cross taken, won in ten placements.
+fn fullest_room() -> Design {
+  var made = rules.first_spark()
+  for shape in [Shape.cat, Shape.rug, Shape.present] {
+    for y in [0, 5, 4, 1, 3, 2] {
+      for x in 0..9 {
+        if y == 2 and 1 < x < 7 { continue }
+        _ = made.apply(:add(Piece { shape, x, y })) catch _ { continue }
+      }
+    }
+  }
+
+  made.apply(:name_room("🎈".repeat(24)))
+  made.apply(:name_guest("🎂".repeat(24)))
+  misses = List.filled_by(9, i => placement("B3", if i % 2 == 0 { 6 } else { -6 }))
+  rules.won(made, misses + [placement("B3", -12)])
+}
+
+test "the fullest room opens from its link, and gives hints on and off its maker's way" {
+  set_time_limit(180s)
+  made = fullest_room()
+  expect made.plan.pieces.size == 50 and made.solution.size == 10
+  tab = open_party(address: "/#{to_fragment(made)}")
+  tab.click("Hint")
+  expect said(tab) == "Hint: rub the balloon to +6, and set it on B3."
+  play_move(tab, -4, "B3")
+  tab.click("Hint")
+  expect said(tab).starts_with("Hint: ")
+  tab.reload()
+  expect listed(tab, "From friends") == ["{"🎈".repeat(24)}: Par 10"]
 }
