@@ -93,6 +93,8 @@ pub fn Plan.floor(self) -> Floor {
 
   // Each piece is one thing, in the order of the plan, however it touches the others.
   claim result.things == @pieces.filter_map(piece => piece.thing())
+  claim result.furniture == @pieces.filter_map(piece => piece.furniture())
+  claim result.rugs == @pieces.filter(piece => piece.shape == :rug).map(piece => piece.area())
 
   var floor = Floor {}
   for i, piece in @pieces {
