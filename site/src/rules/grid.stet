@@ -17,6 +17,13 @@ pub fn Square.area(self) -> Area {
   Area { x: @x, y: @y }
 }
 
+// The square that's as far from the other side wall.
+pub fn Square.mirrored(self) -> Square {
+  claim result.x + @x == 8 and result.y == @y
+
+  Square { x: columns - 1 - @x, y: @y }
+}
+
 pub fn column_name(x: Int) -> Text { "ABCDEFGHI"[x..x + 1] }
 
 // A square is named as on a map, so the one at the top left is A1.

@@ -1,7 +1,7 @@
 // The pieces that a player can build a room from.
 import json { Json }
 import ./furniture { Furniture, Style }
-import ./grid { Area, Column, Row, columns, rows }
+import ./grid { Area, Column, Row, Square, columns, rows }
 import ./things { Charge, Kind, Thing }
 
 // A shape with no `kind` and no `style` is a square of rug.
@@ -51,6 +51,13 @@ pub fn Piece.thing(self) -> Thing? {
 }
 
 pub fn Piece.furniture(self) -> Furniture? { Furniture { style: try @shape.style, area: @area() } }
+
+pub fn Piece.mirrored(self) -> Piece {
+  claim result.shape == @shape and result.charge == @charge
+  claim every square: Square { result.area().covers(square.mirrored()) == @area().covers(square) }
+
+  Piece { ..self, x: columns - @shape.width - @x }
+}
 
 // Whether its top left square comes first in reading order.
 pub fn Piece.is_before(self, other: Piece) -> Bool {

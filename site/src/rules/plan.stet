@@ -87,6 +87,13 @@ pub fn carried(piece: Piece, from: Square, to: Square) -> Piece? {
   piece_at(piece.shape, piece.x + to.x - from.x, piece.y + to.y - from.y, charge: piece.charge)
 }
 
+pub fn Plan.mirrored(self) -> Plan {
+  // No piece is added or lost.
+  claim is_permutation(result.pieces, @pieces.map(piece => piece.mirrored()))
+
+  Plan { pieces: @pieces.map(piece => piece.mirrored()).sorted_by(piece => (piece.y, piece.x)) }
+}
+
 pub fn Plan.floor(self) -> Floor {
   // The game's claims about collisions hold for any floor that begins tidy.
   claim is_tidy(result.things, result.furniture)

@@ -51,6 +51,22 @@ test "each of the sixteen rooms can be copied as it is" {
   }
 }
 
+test "a mirror keeps each piece's row, size and charge, and lists them in reading order" {
+  plan = plan_with([
+    piece(:ribbon_3_across, "A1"), piece(:cat, "E1"), piece(:ribbon_2_down, "B3"),
+    piece(:balloon, "D5", charge: -7), piece(:sofa_2, "G6"),
+  ])
+  expect plan.mirrored().pieces == [
+    piece(:cat, "E1"), piece(:ribbon_3_across, "G1"), piece(:ribbon_2_down, "H3"),
+    piece(:balloon, "F5", charge: -7), piece(:sofa_2, "B6"),
+  ]
+}
+
+test "two mirrors give back the same floor" (chosen: List<Piece>) {
+  plan = plan_with(chosen)
+  expect plan.mirrored().mirrored() == plan
+}
+
 // The model: a piece is the list of its squares, with the sizes that the rules give.
 fn squares_of(shape: Shape, x: Int, y: Int) -> List<(Int, Int)> {
   offsets: List<(Int, Int)> = match shape {
@@ -76,7 +92,7 @@ fn is_legal(model: [Put]) -> Bool {
     and model.count(it => it.shape is not :rug | :present | :sofa_2 | :sofa_3 | :party_table) <= 12
 }
 
-type Step = add(Piece) | move(nth: u8, to: Square) | remove(nth: u8)
+type Step = add(Piece) | move(nth: u8, to: Square) | remove(nth: u8) | flip
 
 test "building agrees with a plain list of squares" (first: List<Piece>, steps: List<Step>) {
   var plan = Plan(), model = List<Put>()
@@ -97,6 +113,14 @@ test "building agrees with a plain list of squares" (first: List<Piece>, steps: 
       :remove(nth) => if not model.is_empty() {
         gone = next.remove(Int(nth) % model.size)
         plan.remove(plan.piece_on(Square { x: gone.x, y: gone.y }) else panic("it has gone"))
+      }
+      :flip => {
+        for edit it in next {
+          far_side = squares_of(it.shape, it.x, it.y).map(((x, _)) => "IHGFEDCBA"[x] - 'A')
+          it.x = far_side.min() else panic("a piece has squares")
+        }
+
+        plan = plan.mirrored()
       }
     }
 
