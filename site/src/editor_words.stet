@@ -51,6 +51,8 @@ pub fn edited(change: Edit, has_lost_par: Bool) -> Text {
     :add(piece) => "Added the {describe_piece(piece)}."
     :move(_, to) => "Moved it to {to.name()}."
     :remove(piece) => "Removed the {describe_piece(piece)}."
+    :flip if has_lost_par => "Flipped, but a tie now goes the other way and spoils your win."
+    :flip => "Flipped the room from left to right."
     :set_goal(goal) => "The goal is now {goal}."
     :name_room(_) | :name_guest(_) => "Renamed."
   }

@@ -92,26 +92,56 @@ pub type Edit =
   | add(Piece)
   | move(from: Square, to: Square)
   | remove(Piece)
+  | flip
   | set_goal(Goal)
   | name_room(Name)
   | name_guest(Name)
 
 pub fn Design.apply(edit self, change: Edit) {
   claim if fails { identical(self, old self) }
-  claim @solution == if @plan == old @plan and @goal == old @goal { old @solution } else { [] }
+  claim if change != :flip {
+    @solution == if @plan == old @plan and @goal == old @goal { old @solution } else { [] }
+  }
+
   claim if change is :name_room(_) | :name_guest(_) { @solution == old @solution }
+  claim if change == :flip { succeeds and self == (old self).flipped() }
 
   var plan = @plan, goal = @goal
   match change {
     :add(piece) => plan.add(piece)
     :move(from, to) => plan.move(from, to)
     :remove(piece) => plan.remove(piece)
+    :flip => {
+      self = @flipped()
+      return
+    }
     :set_goal(chosen) => goal = chosen
     :name_room(name) => @name = name
     :name_guest(name) => @guest = name
   }
 
   if plan != @plan or goal != @goal { self = Design { ..self, plan, goal, solution: [] } }
+}
+
+// A tie for an odd unit goes by reading order, which a mirror changes. So the mirrored placements
+// may lose, or win too soon, and then it's a draft.
+fn Design.flipped(self) -> Design {
+  spec mirrored_win = @solution.map(move => move.mirrored())
+  claim result.plan == @plan.mirrored()
+  claim result.name == @name and result.guest == @guest and result.goal == @goal
+  claim if result.plan == @plan {
+    result == self
+  } else {
+    result.solution == if is_won_by(mirrored_win, result.plan, @goal) { mirrored_win } else { [] }
+  }
+
+  // A flip never finishes a draft, or gives a room a par that its maker didn't earn.
+  claim result.is_draft() or result.solution.size == @solution.size
+
+  plan = @plan.mirrored()
+  if plan == @plan { return self }
+  way = @solution.map(move => move.mirrored())
+  Design { ..self, plan, solution: if is_won_by(way, plan, @goal) { way } else { [] } }
 }
 
 // Goes back to an earlier version, for Undo. A better win on the same floor and goal is kept.

@@ -1,5 +1,7 @@
+import ./floor { Floor }
 import ./helpers { design_with, first_spark, piece, played, square, won }
 import ./hints { after, every_placement, hint_for }
+import ./link { from_fragment, to_fragment }
 import ./rooms { placement }
 
 const in_one: List<Placement> = [placement("B3", -12)]
@@ -104,11 +106,8 @@ test "a name has 1 to 24 characters, however many bytes they take" {
   expect ["", "  ", "x".repeat(25)].all(name => Name.of(name) is none)
 }
 
-test "any win in any room finishes it, and then the hints lead along that win" (
-  chosen: List<Piece>,
-  picks: List<u16>,
-) {
-  var made = design_with(first_spark().plan.pieces + chosen)
+// Makes the picked placements, and then one that wins if there is one.
+fn played_at_random(made: Design, picks: [u16]) -> Game {
   var game = made.room().start()
   moves = every_placement(game)
   for pick in picks[..min(picks.size, max_par - 1)] {
@@ -119,6 +118,15 @@ test "any win in any room finishes it, and then the hints lead along that win" (
     game = after(game, last) else panic("it was refused")
   }
 
+  game
+}
+
+test "any win in any room finishes it, and then the hints lead along that win" (
+  chosen: List<Piece>,
+  picks: List<u16>,
+) {
+  var made = design_with(first_spark().plan.pieces + chosen)
+  game = played_at_random(made, picks)
   if not game.is_won() { return }
   made.record_win(game)
   room = made.room()
@@ -126,4 +134,75 @@ test "any win in any room finishes it, and then the hints lead along that win" (
   for count, move in game.placements {
     expect hint_for(played(made, game.placements[..count]), room.solution) == :place(move)
   }
+}
+
+fn after_flip(take made: Design) -> Design {
+  made.apply(:flip)
+  made
+}
+
+test "a flip mirrors the win too, and going back restores the first one" {
+  finished = won(first_spark(), in_one)
+  var made = after_flip(finished)
+  expect made.plan.pieces == [piece(:guest, "B3"), piece(:scrap, "E3"), piece(:rug, "H3")]
+  expect made.solution == [placement("H3", -12)]
+  expect charges(played(made, made.solution)) == [("B3", -3), ("C3", -3), ("H3", -6)]
+  made.go_back_to(finished)
+  expect made == finished and after_flip(first_spark()).is_draft()
+}
+
+// If the things stay in their old order, each tie goes to the same one as before the flip.
+fn mirrored_win_works_with_old_ties(made: Design) -> Bool {
+  things = made.plan.pieces.filter_map(it => it.mirrored().thing())
+  start = Game(Floor { ..made.plan.mirrored().floor(), things }, made.goal)
+  wins(start, made.solution.map(move => move.mirrored()))
+}
+
+test "each of the sixteen solutions survives a flip but the last, which hangs on a tie" {
+  for room in rooms.all {
+    made = won(copy_of(room), room.solution)
+    expect mirrored_win_works_with_old_ties(made)
+    if room.name == "Many Happy Returns" {
+      expect after_flip(made).is_draft() and after_flip(after_flip(made)) == copy_of(room)
+    } else {
+      expect after_flip(made).room().par() == room.par() and after_flip(after_flip(made)) == made
+    }
+  }
+}
+
+test "a floor that's its own mirror image keeps its win on the side where it was" {
+  built = design_with([piece(:rug, "D3"), piece(:guest, "E3"), piece(:rug, "F3")])
+  made = won(built, [placement("D3", 4)])
+  expect after_flip(made) == made
+}
+
+test "a floor whose balloons differ in charge isn't its own mirror image" {
+  made = design_with([piece(:balloon, "A1", charge: 5), piece(:balloon, "I1", charge: -5)])
+  expect after_flip(made).plan.pieces.map(it => Int(it.charge)) == [-5, 5]
+}
+
+// Of 5 units on E3, the odd one goes to whichever of the guest and the cat is on the left.
+test "a flip makes a draft if a tie makes the mirrored win lose, or win too soon" {
+  (five, twelve) = (placement("E3", 5), placement("E3", 12))
+  guest_first = design_with([piece(:guest, "D3"), piece(:rug, "E3"), piece(:cat, "F3")])
+  cat_first = design_with([piece(:cat, "D3"), piece(:rug, "E3"), piece(:guest, "F3")])
+  expect after_flip(won(guest_first, [five])) == cat_first
+  expect after_flip(won(cat_first, [five, twelve])) == guest_first
+
+  // With 8 units there's a tie too, but the guest has enough either way.
+  expect after_flip(won(guest_first, [placement("E3", 8)])).solution == [placement("E3", 8)]
+}
+
+test "any flipped room can be read back, and a tie is all that can spoil its win" (
+  chosen: List<Piece>,
+  picks: List<u16>,
+) {
+  var made = design_with(first_spark().plan.pieces + chosen)
+  game = played_at_random(made, picks)
+  if not game.is_won() { return }
+  made.record_win(game)
+  flipped = after_flip(made)
+  expect json.try_decode<Design>(json.encode(flipped)) == flipped
+  expect flipped.is_draft() or from_fragment(to_fragment(flipped)) == flipped
+  expect mirrored_win_works_with_old_ties(made)
 }

@@ -16,6 +16,12 @@ pub table Cloth | label: Str | gives: Int {
 pub data Placement { square: Square, charge: Charge }
 pub Placement is Json
 
+pub fn Placement.mirrored(self) -> Placement {
+  claim result.square == @square.mirrored() and result.charge == @charge
+
+  Placement { ..self, square: @square.mirrored() }
+}
+
 pub type Refusal = already_won | off_the_rug | taken | nothing_stirs
 
 // `things` leaves out the player's balloon, which is in their hand when `balloon_square` is none.
