@@ -111,6 +111,8 @@ canvas { display: block; width: 100%; }
 
 .buttons { display: flex; gap: 6px; }
 .buttons button { flex: 1; padding-inline: 6px; white-space: nowrap; }
+.workshop .buttons { flex-wrap: wrap; }
+.workshop .buttons button { flex: auto; }
 
 #cloths {
   aspect-ratio: 308 / 128;

@@ -131,7 +131,11 @@ pub fn apply(change: Edit) {
     return
   }
 
-  if after == before { return }
+  if after == before {
+    if change == :flip { @news = words.same_either_way }
+    return
+  }
+
   if not @is_history_current { @history.clear() }
   @history.record(before)
   @news = words.edited(change, has_lost_par: after.is_draft() and not before.is_draft())

@@ -1,12 +1,14 @@
-import test_tabs
+import test_tabs { BrowserTab }
 import ./helpers {
-  build_first_spark, cell, color_on, contents, copy_listed, fill_in, finish_first_spark, listed,
-  new_room, open_listed, open_party, play_move, put_down, said, score, standing,
+  build_first_spark, cell, color_on, contents, copy_listed, enter, fill_in, finish_first_spark,
+  link_from, listed, new_room, open_listed, open_party, play_move, put_down, said, score, show_list,
+  standing,
 }
 
 with test_tabs
 
 const first_spark = "rug on B3; paper scrap on E3; guest on H3"
+const flipped_spark = "guest on B3; paper scrap on E3; rug on H3"
 
 test "a room is built, tried and finished, and playing doesn't change it" {
   set_time_limit(120s)
@@ -132,6 +134,147 @@ test "Undo never carries one room's past into another" {
   put_down(tab, "cat", "C1")
   open_listed(tab, "My rooms", 1)
   expect contents(tab) == "cat on A1" and tab.is_disabled("Undo")
+}
+
+fn hint(tab: BrowserTab) -> Text {
+  tab.click("Hint")
+  said(tab)
+}
+
+test "a flipped room keeps its par, and its hint and its link are mirrored" {
+  set_time_limit(180s)
+  maker = open_party()
+  build_first_spark(maker)
+  finish_first_spark(maker)
+  first_link = link_from(maker)
+  maker.click("Flip")
+  expect contents(maker) == flipped_spark and standing(maker) == "Par 1"
+  expect said(maker) == "Flipped the room from left to right."
+  expect color_on(maker, "H3") == "#7a52b3" and color_on(maker, "A3") != "#7a52b3"
+  expect ["Room's name", "Guest's name", "Goal"].map(it => maker.value(it))
+    == ["First Spark", "Sam", "2"]
+
+  friend = open_party(address: link_from(maker), browser: "friend")
+  maker.click("Try it")
+  for tab in [maker, friend] {
+    expect hint(tab) == "Hint: rub the balloon to −12, and set it on H3."
+    play_move(tab, -12, "H3")
+    expect contents(tab)
+      == "guest on B3 with −3; paper scrap on C3 with −3; your balloon on H3 with −6"
+  }
+
+  friend.visit(first_link)
+  expect contents(friend) == "paper scrap on E3; guest on H3"
+  expect friend.is_visible("Set the balloon on B3")
+  expect listed(friend, "From friends") == ["First Spark: Par 1", "First Spark: Par 1"]
+}
+
+test "one Undo takes a flip back with its par and hint, and a flip is there after a reload" {
+  set_time_limit(180s)
+  tab = open_party()
+  build_first_spark(tab)
+  finish_first_spark(tab)
+  for button in ["Flip", "Undo"] { tab.click(button) }
+  expect contents(tab) == first_spark and standing(tab) == "Par 1"
+  tab.click("Try it")
+  expect hint(tab) == "Hint: rub the balloon to −12, and set it on B3."
+  for button in ["Back to building", "Flip"] { tab.click(button) }
+  tab.drag(cell("E3"), cell("F3"))
+  expect contents(tab) == "guest on B3; paper scrap on F3; rug on H3" and standing(tab) == "Draft"
+  tab.click("Undo")
+  expect contents(tab) == flipped_spark and standing(tab) == "Par 1"
+  tab.reload()
+  open_listed(tab, "My rooms", 1)
+  expect contents(tab) == flipped_spark and standing(tab) == "Par 1"
+}
+
+test "a copy of room 6 flips there and back, and room 6 and its result never change" {
+  set_time_limit(240s)
+  tab = open_party()
+  result = `{"best":{"Mind the Radiator":3}}`
+  tab.store(:local, "progress", result)
+  enter(tab, 6)
+  original = contents(tab)
+  copy_listed(tab, "The party", 6)
+  tab.click("Try it")
+  for (charge, square) in [(-8, "A2"), (-12, "F1")] { play_move(tab, charge, square) }
+  tab.click("Back to building")
+  link = link_from(tab)
+  tab.click("Flip")
+  expect standing(tab) == "Par 2"
+  expect contents(tab)
+    == "radiator on A1 to B1; rug on C1; rug on D1; rug on E1; paper scrap on G2; rug on I2; "
+      + "rug on I3; table on A4 to B5; guest on D6; present on I6"
+
+  tab.click("Try it")
+  for (charge, square) in [(8, "I2"), (12, "D1")] {
+    expect hint(tab) == "Hint: rub the balloon to −{charge}, and set it on {square}."
+    play_move(tab, -charge, square)
+  }
+
+  expect said(tab) == "Jun's hair is standing on end!"
+  for button in ["Back to building", "Flip"] { tab.click(button) }
+  expect link_from(tab) == link
+  show_list(tab, "The party")
+  expect tab.is_visible("2 of 48 stars")
+  open_listed(tab, "The party", 6)
+  expect contents(tab) == original and tab.stored(:local, "progress") == result
+}
+
+test "a draft flips with its long pieces and its charges, and is still a draft" {
+  set_time_limit(120s)
+  tab = open_party()
+  new_room(tab)
+  tab.type("Balloon's charge", "−7")
+  for (piece, square) in [
+    ("ribbon, 3 across", "A1"), ("ribbon, 2 down", "B3"), ("stray balloon", "D5"),
+    ("sofa, 2 across", "G6"),
+  ] {
+    put_down(tab, piece, square)
+  }
+
+  tab.click("Flip")
+  expect contents(tab)
+    == "ribbon on G1 to I1; ribbon on H3 to H4; stray balloon on F5 with −7; sofa on B6 to C6"
+  expect said(tab) == "Flipped the room from left to right." and standing(tab) == "Draft"
+  expect not tab.is_visible("Copy link") and not tab.is_visible("Hint")
+}
+
+test "a floor that's its own mirror image says so, and leaves Undo alone" {
+  set_time_limit(120s)
+  tab = open_party()
+  new_room(tab)
+  tab.click("Flip")
+  expect said(tab) == "The room is the same either way round." and tab.is_disabled("Undo")
+  for (piece, square) in [("guest", "E1"), ("paper scrap", "E4"), ("rug", "E6")] {
+    put_down(tab, piece, square)
+  }
+
+  tab.click("Flip")
+  expect said(tab) == "The room is the same either way round."
+  tab.click("Undo")
+  expect contents(tab) == "guest on E1; paper scrap on E4"
+}
+
+test "a flip that spoils the win says so, leaves a draft that opens, and can be undone" {
+  set_time_limit(180s)
+  (tab, other) = (open_party(), open_party())
+  new_room(tab)
+  for (piece, square) in [("guest", "D3"), ("rug", "E3"), ("cat", "F3")] {
+    put_down(tab, piece, square)
+  }
+
+  tab.click("Try it")
+  play_move(tab, 5, "E3")
+  tab.click("Back to building")
+  link = link_from(tab)
+  tab.click("Flip")
+  expect contents(tab) == "cat on D3; rug on E3; guest on F3" and standing(tab) == "Draft"
+  expect said(tab)
+    == "Flipped, but charge now splits another way and spoils your win. It's a draft again, unless you undo that."
+  expect not tab.is_visible("Copy link") and listed(other, "My rooms") == ["My room: Draft"]
+  tab.click("Undo")
+  expect standing(tab) == "Par 1" and link_from(tab) == link
 }
 
 test "random use doesn't break the editor" {

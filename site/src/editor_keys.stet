@@ -13,6 +13,7 @@ pub type Action =
   | move
   | put_back
   | remove
+  | flip
   | undo
   | try_it
 
@@ -27,6 +28,7 @@ pub live commands: List<Command<Action>> = [
   Command { id: :put_back, label: "Put back", keys: "escape" },
   Command { id: :remove, label: "Remove", keys: "delete" },
   Command { id: :remove, label: "Remove", keys: "backspace" },
+  Command { id: :flip, label: "Flip", keys: "f" },
   Command { id: :undo, label: "Undo", keys: "z" },
   Command { id: :try_it, label: "Try it", keys: "t" },
 ]
@@ -47,6 +49,7 @@ pub fn press(event: KeyEvent) {
     }
     :put_back => editor.put_back()
     :remove => if plan_board.focused_square() is some(square) { editor.remove_at(square) }
+    :flip => editor.apply(:flip)
     :undo => editor.take_back()
     :try_it => editor.try_it()
   }

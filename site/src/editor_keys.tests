@@ -1,5 +1,8 @@
 import test_tabs { BrowserTab }
-import ./helpers { cell, contents, new_room, open_party, put_down, said, settle, standing }
+import ./helpers {
+  build_first_spark, cell, contents, finish_first_spark, new_room, open_party, put_down, said,
+  settle, standing,
+}
 
 with test_tabs
 
@@ -72,4 +75,38 @@ test "the arrows go through the pieces when those have the focus" {
   expect tab.is_checked("Add a rug") and said(tab) == "Choose a square for the rug."
   tab.click("How to play")
   expect tab.is_visible("Next piece")
+}
+
+test "F puts a held piece back and flips, but not in a name, under a dialog or during play" {
+  set_time_limit(180s)
+  tab = open_party()
+  build_first_spark(tab)
+  finish_first_spark(tab)
+  tab.click("Move")
+  tab.click(cell("B3"))
+  expect said(tab) == "Where should the rug on B3 go?"
+  tab.press("f")
+  flipped = "guest on B3; paper scrap on E3; rug on H3"
+  expect contents(tab) == flipped and said(tab) == "Flipped the room from left to right."
+  tab.click(cell("A1"))
+  expect said(tab) == "There's nothing on A1."
+
+  // Two stray flips would cancel out, so this looks after each key.
+  tab.type("Guest's name", "")
+  for key in ["shift+f", "i", "f", "i", "enter"] {
+    tab.press(key)
+    expect contents(tab) == flipped
+  }
+
+  expect tab.value("Guest's name") == "Fifi"
+  for dialog in ["Copy link", "Rooms", "How to play"] {
+    tab.click(dialog)
+    press_each(tab, "f escape")
+    expect contents(tab) == flipped
+  }
+
+  press_each(tab, "t f")
+  expect contents(tab) == "guest on B3; paper scrap on E3"
+  tab.click("Back to building")
+  expect contents(tab) == flipped and standing(tab) == "Par 1"
 }

@@ -7,6 +7,7 @@ import ./rules/plan { Misfit, max_rugs, max_things }
 import ./words { area_name, describe }
 
 pub const name_rule = "A name has to have 1 to {max_name_length} characters."
+pub const same_either_way = "The room is the same either way round."
 
 pub fn describe_piece(piece: Piece) -> Text {
   piece.thing().map(describe) else "{piece.shape.label} on {area_name(piece.area())}"
@@ -51,7 +52,7 @@ pub fn edited(change: Edit, has_lost_par: Bool) -> Text {
     :add(piece) => "Added the {describe_piece(piece)}."
     :move(_, to) => "Moved it to {to.name()}."
     :remove(piece) => "Removed the {describe_piece(piece)}."
-    :flip if has_lost_par => "Flipped, but a tie now goes the other way and spoils your win."
+    :flip if has_lost_par => "Flipped, but charge now splits another way and spoils your win."
     :flip => "Flipped the room from left to right."
     :set_goal(goal) => "The goal is now {goal}."
     :name_room(_) | :name_guest(_) => "Renamed."

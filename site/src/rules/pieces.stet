@@ -54,7 +54,9 @@ pub fn Piece.furniture(self) -> Furniture? { Furniture { style: try @shape.style
 
 pub fn Piece.mirrored(self) -> Piece {
   claim result.shape == @shape and result.charge == @charge
-  claim every square: Square { result.area().covers(square.mirrored()) == @area().covers(square) }
+  claim every square: Square {
+    result.area().covers(square.mirrored()) == @area().covers(square)
+  }
 
   Piece { ..self, x: columns - @shape.width - @x }
 }

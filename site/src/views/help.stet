@@ -56,6 +56,7 @@ view BuildingHelp() {
   <h3>"Making a room"</h3>
   <p>
     "Choose a piece and then a square, or drag a piece to move it. "
+    "Flip mirrors the floor from left to right. "
     "Win the room in {max_par} placements or fewer, and it gets a par and a link to send."
   </p>
   <shortcuts.Sheet commands={editor_keys.commands}/>

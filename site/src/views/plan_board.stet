@@ -80,6 +80,9 @@ pub fn move_focus(dx: Int, dy: Int) {
 pub view PlanBoard(made: Design) {
   var pressed: Square? = none
 
+  // If a key flips the floor during a press, the piece that was pressed is no longer there to drag.
+  var plan_at_press = Plan()
+
   // A press is a drag once it has left its square, and until then it may be an unsteady tap.
   var has_dragged = false
 
@@ -99,7 +102,7 @@ pub view PlanBoard(made: Design) {
     @pointed = square_at_pixel(@drag.pointer.x, @drag.pointer.y)
     if not @has_dragged and @pressed is some(square) and @pointed != square {
       @has_dragged = true
-      editor.pick_up(square)
+      if made.plan == @plan_at_press { editor.pick_up(square) }
     }
   }
 
@@ -110,6 +113,7 @@ pub view PlanBoard(made: Design) {
 
   fn press(square: Square, event: PointerEvent) {
     @has_dragged = false
+    @plan_at_press = made.plan
     if made.plan.piece_on(square) is not none { @drag.begin(square, event.handle, on_handle: true) }
   }
 

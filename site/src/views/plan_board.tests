@@ -98,3 +98,18 @@ test "a piece that's dragged away and back again isn't also clicked" {
   tab.click(cell("F3"))
   expect contents(tab) == "table on B2 to C3"
 }
+
+test "a flip in the middle of a drag puts the piece back, and the rest of the drag moves nothing" {
+  set_time_limit(120s)
+  tab = open_party()
+  furnish(tab)
+  put_down(tab, "guest", "D3")
+  has_left_its_square = each(true, false)
+  tab.hover(cell("F3"))
+  tab.pointer_down()
+  if has_left_its_square { tab.point_at(cell("F4"), 30.0, 30.0) }
+  tab.press("f")
+  for square in ["F5", "F6"] { tab.point_at(cell(square), 30.0, 30.0) }
+  tab.pointer_up()
+  expect contents(tab) == "table on G2 to H3; cat on D3; guest on F3"
+}

@@ -26,6 +26,7 @@ pub view Workshop(made: Design) {
         <button disabled={not editor.can_undo} on.click={editor.take_back()}>
           <Icon name={icons.undo_2}/>"Undo"
         </button>
+        <button on.click={editor.apply(:flip)}><Icon name={icons.flip_vertical_2}/>"Flip"</button>
         <button class="primary" on.click={editor.try_it()}>
           <Icon name={icons.play}/>"Try it"
         </button>

@@ -1,6 +1,7 @@
 import test_tabs { BrowserTab, css }
 import ../helpers {
-  cell, contents, copy_listed, fill_in, open_on_phone, play_move, settle, standing,
+  build_first_spark, cell, contents, copy_listed, fill_in, finish_first_spark, open_on_phone,
+  play_move, settle, standing,
 }
 
 with test_tabs
@@ -42,6 +43,28 @@ test "a finger alone builds, tries and sends a room, on a phone either way up" {
   expect standing(tab) == "Par 1" and fits(tab)
   tab.tap("Copy link")
   expect tab.copied() == tab.value("Link") and fits(tab)
+}
+
+test "a finger can press each of a finished room's buttons, on a phone either way up" {
+  set_time_limit(240s)
+  (width, height) = each((390, 844), (844, 390))
+  tab = open_on_phone(width, height)
+  build_first_spark(tab)
+  finish_first_spark(tab)
+  for button in ["Undo", "Flip", "Try it", "Copy link"] {
+    box = tab.bounding_box(button)
+    expect box.width >= 44.0 and box.height >= 42.0
+    expect box.x >= 0.0 and box.x + box.width <= F64(width) and box.y + box.height <= F64(height)
+  }
+
+  tab.tap("Flip")
+  expect contents(tab) == "guest on B3; paper scrap on E3; rug on H3" and fits(tab)
+  tab.tap("Undo")
+  expect contents(tab) == "rug on B3; paper scrap on E3; guest on H3" and fits(tab)
+  tab.tap("Copy link")
+  expect tab.copied() == tab.value("Link")
+  for button in ["Done", "Try it"] { tab.tap(button) }
+  expect tab.is_visible("Back to building")
 }
 
 fn misfits(tab: BrowserTab) -> List<(Int, Int)> {
