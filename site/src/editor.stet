@@ -5,6 +5,7 @@ import ./play
 import ./rules/design { Design, Edit, Name }
 import ./rules/grid { Square }
 import ./rules/pieces { Piece, Shape, piece_at }
+import ./rules/plan { count_of }
 import ./rules/things { Charge }
 import ./shelf
 import ./sound
@@ -50,7 +51,8 @@ task leave_if_gone {
 
 pub fn open(room_id: Str) {
   play.visit_editor(room_id)
-  put_back()
+  has_guest = @made is some(built) and count_of(:guest, built.plan.pieces) > 0
+  choose_tool(if has_guest { :move } else { :add(:guest) })
 }
 
 pub fn choose_tool(chosen: Tool) {

@@ -136,6 +136,22 @@ test "Undo never carries one room's past into another" {
   expect contents(tab) == "cat on A1" and tab.is_disabled("Undo")
 }
 
+test "the editor opens with Move if the room has a guest, and with Guest if it hasn't" {
+  set_time_limit(180s)
+  tab = open_party()
+  copy_listed(tab, "The party", 14)
+  expect tab.is_checked("Move") and said(tab).starts_with("Drag a piece")
+  for button in ["Remove", "Try it", "Back to building"] { tab.click(button) }
+  expect tab.is_checked("Move")
+  new_room(tab)
+  expect tab.is_checked("Add a guest") and said(tab) == "Choose a square for the guest."
+  put_down(tab, "cat", "A1")
+  for (number, tool) in [(2, "Add a guest"), (1, "Move"), (2, "Add a guest")] {
+    open_listed(tab, "My rooms", number)
+    expect tab.is_checked(tool)
+  }
+}
+
 fn hint(tab: BrowserTab) -> Text {
   tab.click("Hint")
   said(tab)
