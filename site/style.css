@@ -241,7 +241,8 @@ button.danger:enabled:hover { background: #dc3440; }
 }
 
 .rooms .toolbar { display: flex; flex-wrap: wrap; justify-content: space-between; gap: 8px 24px; }
-.rooms [role="tab"] { border-radius: 0; background: none; color: var(--lilac); }
+.rooms [role="tablist"] { gap: 0; }
+.rooms [role="tab"] { padding-inline: 8px; border-radius: 8px 8px 0 0; background: none; color: var(--lilac); }
 .rooms [role="tab"][aria-selected="true"] { border-bottom-color: var(--gold); color: var(--gold); }
 .rooms .toolbar .buttons button { min-height: 42px; padding-inline: 12px; }
 .rooms .prompt { color: var(--gold); font-weight: 700; text-align: center; }
@@ -282,6 +283,11 @@ button.danger:enabled:hover { background: #dc3440; }
   .tools { grid-template-columns: repeat(auto-fill, minmax(52px, 1fr)); gap: 4px; }
   .party .tool { padding: 2px; font-size: 0.65rem; }
   .party .balloon-charge { grid-column: span 2; grid-template-columns: 1fr; gap: 0; font-size: 0.65rem; }
+}
+
+/* A touch screen's larger letters would push the last tab off a narrow phone. */
+@media (max-width: 380px) {
+  .rooms [role="tab"] { font-size: 0.875rem; }
 }
 
 /* On a phone that's on its side, the room and its message have the whole height, and stay put while

@@ -14,6 +14,7 @@ fn fits(tab: BrowserTab) -> Bool {
   )
   (every i in 0..boxes.size { boxes[..i].all(earlier => not earlier.overlaps(boxes[i])) })
     and not tab.overflows_horizontally(css("html, dialog, button, .panel, .tool, .buttons, .score"))
+    and not (tab.count(css(".rooms")) > 0 and tab.overflows_horizontally(css("[role=tablist]")))
 }
 
 test "a finger alone builds, tries and sends a room, on a phone either way up" {
