@@ -94,6 +94,19 @@ pub fn Plan.mirrored(self) -> Plan {
   Plan { pieces: @pieces.map(piece => piece.mirrored()).sorted_by(piece => (piece.y, piece.x)) }
 }
 
+pub proof fn two_mirrors_change_nothing(plan: Plan) {
+  claim plan.mirrored().mirrored() == plan
+
+  // It has the same pieces, and they have only one reading order.
+  spec across = plan.pieces.map(piece => piece.mirrored())
+  spec once = plan.mirrored().pieces
+  spec twice = plan.mirrored().mirrored().pieces
+  permutation_map(once, across, piece => piece.mirrored())
+  prove across.map(piece => piece.mirrored()) == plan.pieces
+  prove is_permutation(twice, plan.pieces)
+  permutation_sorted(twice, plan.pieces, (a, b) => a.is_before(b))
+}
+
 pub fn Plan.floor(self) -> Floor {
   // The game's claims about collisions hold for any floor that begins tidy.
   claim is_tidy(result.things, result.furniture)
