@@ -1,3 +1,4 @@
+import json
 import test_tabs { BrowserTab, css }
 import ../helpers {
   build_first_spark, cell, contents, copy_listed, fill_in, finish_first_spark, link_from, listed,
@@ -180,4 +181,19 @@ test "the fullest room opens from its link, and gives hints on and off its maker
   expect said(tab).starts_with("Hint: ")
   tab.reload()
   expect listed(tab, "From friends") == ["{"🎈".repeat(24)}: Par 10"]
+}
+
+test "the fullest saved room flips with its par, and a room of the same name stays as it was" {
+  set_time_limit(180s)
+  (made, tab) = (fullest_room(), open_party())
+  for id in [1, 2] { tab.store_file("my-rooms/{id}", json.encode(made).bytes) }
+  tab.reload()
+  open_listed(tab, "My rooms", 1)
+  tab.click("Flip")
+  expect standing(tab) == "Par 10" and contents(tab).split(';').list().size == 50
+  friend = open_party(address: link_from(tab), browser: "friend")
+  friend.click("Hint")
+  expect said(friend) == "Hint: rub the balloon to +6, and set it on H3."
+  open_listed(tab, "My rooms", 2)
+  expect link_from(tab) == "/#{to_fragment(made)}"
 }
