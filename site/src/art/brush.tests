@@ -1,6 +1,6 @@
 import test_tabs { BrowserTab, css, open_blank_tab, wait }
-import ../helpers { copy_listed, hex, said, settle, tap_on }
-import ./layout { Point }
+import ../helpers { cell, copy_listed, hex, new_room, said, settle, tap_on }
+import ./layout
 
 with test_tabs
 
@@ -54,4 +54,62 @@ test "a room that's 300 pixels wide is whole, in play and in the editor" {
   expect said(tab) == "Mia's hair is standing on end!"
   copy_listed(tab, "The party", 1)
   expect shows_room_1(tab, "#room")
+}
+
+// It has one pixel for each of the screen's, both across and down, give or take rounding.
+fn is_in_proportion(tab: BrowserTab, canvas: Str, pixel_ratio: F64) -> Bool {
+  wait(200ms)
+  box = tab.bounding_box(css(canvas))
+  [("width", box.width), ("height", box.height)].all(((side, length)) => {
+    pixels = tab.attribute(css(canvas), side)?.to_float() else return false
+    (pixels - length * pixel_ratio).abs() <= 0.5 + pixel_ratio / 2.0
+  })
+}
+
+fn show(tab: BrowserTab, canvas: Str) {
+  if canvas.starts_with(".rooms") { tab.click("Rooms") }
+  if canvas.starts_with(".tool") { new_room(tab) }
+}
+
+test "every kind of picture is in proportion, however many pixels wide it is" {
+  set_time_limit(240s)
+  canvas = each(
+    "#room",
+    "#cloths",
+    "#portrait",
+    ".rooms li:first-child canvas",
+    ".tool:nth-child(3) canvas",
+  )
+  tab = open_on_screen(390, 844, 1.0)
+  show(tab, canvas)
+  width = tab.bounding_box(css(canvas)).width.round()
+  for pixels in [150.0, 299.0, 300.0, 301.0] {
+    tab.resize(390, 844, pixel_ratio: pixels / width)
+    tab.reload()
+    show(tab, canvas)
+    expect is_in_proportion(tab, canvas, pixels / width)
+  }
+}
+
+test "a square is drawn where a tap finds it, on screens of every shape and density" {
+  set_time_limit(240s)
+  tab = open_on_screen(320, 700, 1.0)
+  for (width, height, pixel_ratio) in [
+    (320, 700, 1.0), (220, 480, 1.5), (390, 844, 3.0), (412, 915, 2.625), (900, 303, 1.0),
+    (844, 390, 2.0), (744, 1133, 2.0), (1280, 800, 0.75), (1920, 1080, 1.25),
+  ] {
+    tab.resize(width, height, pixel_ratio: pixel_ratio)
+    new_room(tab)
+    tab.click("Add a rug")
+    for square in ["A1", "I6"] {
+      tab.tap(cell(square))
+      wait(200ms)
+      (room, spot) = (tab.bounding_box(css("#room")), tab.bounding_box(cell(square)))
+      (x, y) = (spot.x + spot.width / 2.0 - room.x, spot.y + spot.height / 2.0 - room.y)
+      expect hex(tab.color_at(css("#room"), x, y)) == "#7a52b3"
+    }
+
+    expect is_in_proportion(tab, "#room", pixel_ratio)
+    tab.reload()
+  }
 }
