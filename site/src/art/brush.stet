@@ -15,10 +15,11 @@ const outline_width = 2.5
 pub fn fresh_pen(canvas: HTMLCanvasElement, width: F64, height: F64) -> Pen? {
   pen = try canvas.get_context("2d")
   scale = F64(canvas.client_width) * window.device_pixel_ratio / width
-  pixels = (width * scale).round().to_int_clamped()
-  if canvas.width != pixels {
-    canvas.width = pixels
-    canvas.height = (height * scale).round().to_int_clamped()
+  across = (width * scale).round().to_int_clamped()
+  down = (height * scale).round().to_int_clamped()
+  if canvas.width != across or canvas.height != down {
+    canvas.width = across
+    canvas.height = down
   }
 
   pen.set_transform(scale, 0, 0, scale, 0, 0)

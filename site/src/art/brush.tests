@@ -80,11 +80,11 @@ test "every kind of picture is in proportion, however many pixels wide it is" {
     ".rooms li:first-child canvas",
     ".tool:nth-child(3) canvas",
   )
-  tab = open_on_screen(390, 844, 1.0)
+  tab = open_on_screen(900, 700, 1.0)
   show(tab, canvas)
   width = tab.bounding_box(css(canvas)).width.round()
   for pixels in [150.0, 299.0, 300.0, 301.0] {
-    tab.resize(390, 844, pixel_ratio: pixels / width)
+    tab.resize(900, 700, pixel_ratio: pixels / width)
     tab.reload()
     show(tab, canvas)
     expect is_in_proportion(tab, canvas, pixels / width)
