@@ -12,6 +12,7 @@ import ./rules/game { Game }
 import ./rules/rooms { Room }
 import ./shelf
 import ./sound
+import ./speaker { BrowserSpeaker, Speaker }
 import ./views/board { Board }
 import ./views/help { Help }
 import ./views/panels { Actions, Goal, Ledger }
@@ -21,6 +22,8 @@ import ./views/rub_pad { RubPad }
 import ./views/sending { LinkDialog }
 import ./views/workshop { Workshop }
 import ./words
+
+with Speaker = BrowserSpeaker {}
 
 // These cover every handler and task. A result is saved only after a placement was accepted, and
 // `record_win` makes each of its callers prove that the game is won.
