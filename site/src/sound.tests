@@ -1,13 +1,23 @@
-import test_tabs
-import ./helpers { open_party, place, rub }
+import test_tabs { BrowserTab, css, wait }
+import ./helpers { balloon_charge, drop_on, open_on_phone, open_party, place, rub, said, settle }
 
-type FakeSpeaker { heard: List<F64> = [] }
+// Like a browser's, it keeps what it's given before it's running, and sounds it all when it starts.
+// A sound is known by its first pitch.
+type FakeSpeaker { is_allowed: Bool = true, kept: List<F64> = [], heard: List<F64> = [] }
 
 FakeSpeaker is Speaker {
-  fn play(edit self, tones: [Tone]) { @heard.push(tones[0].from) }
+  fn play(edit self, tones: [Tone]) {
+    @kept.push(tones[0].from)
+    if @is_allowed { @heard.append(replace(edit @kept, [])) }
+  }
 }
 
 with test_tabs, Speaker = FakeSpeaker {}
+
+const first_squeak = 425.0
+const plop_pitch = 300.0
+const crackle_pitch = 2400.0
+const fanfare_pitch = 392.0
 
 test "rubs, a placement and its spark are heard, until Mute" {
   set_time_limit(120s)
@@ -16,5 +26,25 @@ test "rubs, a placement and its spark are heard, until Mute" {
   place(tab, "B3")
   tab.click("Mute")
   rub(tab, 1)
-  expect Speaker.heard == [425.0, 470.0, 515.0, 560.0, 300.0, 2400.0]
+  expect Speaker.heard == [first_squeak, 470.0, 515.0, 560.0, plop_pitch, crackle_pitch]
+}
+
+test "a first drag's squeaks aren't saved up for the drop, when the browser first allows sound" {
+  set_time_limit(120s)
+  Speaker.is_allowed = false
+  tab = open_on_phone(390, 844)
+  tab.finger_down(css("#cloths"), 130.0, 50.0)
+  for _ in 0..3 {
+    for x in [10.0, 130.0] { tab.finger_move(css("#cloths"), x, 50.0) }
+  }
+
+  expect balloon_charge(tab) == "−12" and Speaker.heard == []
+  Speaker.is_allowed = true
+  drop_on(tab, "B3")
+  settle(tab)
+  expect said(tab) == "Mia's hair is standing on end!"
+  tab.tap("Play again")
+  wait(1s)
+  tab.tap("Rub on wool")
+  expect Speaker.heard == [plop_pitch, crackle_pitch, crackle_pitch, fanfare_pitch, first_squeak]
 }
