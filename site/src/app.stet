@@ -41,6 +41,9 @@ claim before Replay.new(shown) {
   any Game.place(_, _) returned positions { shown == positions }
 }
 
+// Every sound goes through the one function that claims when it may be played.
+claim never uses Speaker.play except [sound.play]
+
 var is_choosing_room = false
 var is_reading_help = false
 

@@ -39,6 +39,9 @@ pub fn fanfare() {
   play(notes)
 }
 
-fn play(tones: [Tone]) {
+pub fn play(tones: [Tone]) {
+  // No sound is left with the browser, to be heard long after it happened.
+  claim before Speaker.play(_) { last Speaker.is_running() returned true }
+
   if @is_on { Speaker.play(tones) }
 }

@@ -6,6 +6,8 @@ import ./helpers { balloon_charge, drop_on, open_on_phone, open_party, place, ru
 type FakeSpeaker { is_allowed: Bool = true, kept: List<F64> = [], heard: List<F64> = [] }
 
 FakeSpeaker is Speaker {
+  fn is_running(self) -> Bool { @is_allowed }
+
   fn play(edit self, tones: [Tone]) {
     @kept.push(tones[0].from)
     if @is_allowed { @heard.append(replace(edit @kept, [])) }

@@ -5,6 +5,9 @@ import browser
 pub data Tone { from: F64, to: F64, seconds: F64, delay: F64 = 0.0, is_harsh: Bool = false }
 
 pub port Speaker {
+  is_running() -> Bool
+
+  // Until it's running, it keeps all that it's given, and then sounds it at once.
   play(tones: [Tone])
 }
 
@@ -14,6 +17,8 @@ var audio: AudioContext? = none
 pub data BrowserSpeaker {}
 
 pub BrowserSpeaker is Speaker {
+  fn is_running(self) -> Bool { audio_context()?.state == :running }
+
   fn play(self, tones: [Tone]) {
     context = audio_context() else return
     for tone in tones { schedule(context, tone) }
