@@ -39,9 +39,23 @@ pub fn fanfare() {
   play(notes)
 }
 
-pub fn play(tones: [Tone]) {
+const longest_wait = 200ms
+
+// A sound may wait a moment for the speaker to start, unless a newer one comes. If the browser
+// doesn't allow sound yet, it's never heard.
+pub action play(tones: List<Tone>) {
+  restart if running
+
   // No sound is left with the browser, to be heard long after it happened.
   claim before Speaker.play(_) { last Speaker.is_running() returned true }
 
-  if @is_on { Speaker.play(tones) }
+  if not @is_on { return }
+  happened = Clock.monotonic()
+  Speaker.start()
+  while not Speaker.is_running() {
+    await sleep(10ms)
+    if Clock.monotonic() - happened > longest_wait { return }
+  }
+
+  Speaker.play(tones)
 }

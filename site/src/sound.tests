@@ -3,14 +3,24 @@ import ./helpers { balloon_charge, drop_on, open_on_phone, open_party, place, ru
 
 // Like a browser's, it keeps what it's given before it's running, and sounds it all when it starts.
 // A sound is known by its first pitch.
-type FakeSpeaker { is_allowed: Bool = true, kept: List<F64> = [], heard: List<F64> = [] }
+type FakeSpeaker {
+  is_allowed: Bool = true,
+  is_warm: Bool = true,
+  is_started: Bool = false,
+  kept: List<F64> = [],
+  heard: List<F64> = [],
+}
 
 FakeSpeaker is Speaker {
-  fn is_running(self) -> Bool { @is_allowed }
+  fn start(edit self) {
+    if @is_allowed { @is_started = true }
+  }
+
+  fn is_running(self) -> Bool { @is_started and @is_warm }
 
   fn play(edit self, tones: [Tone]) {
     @kept.push(tones[0].from)
-    if @is_allowed { @heard.append(replace(edit @kept, [])) }
+    if @is_running() { @heard.append(replace(edit @kept, [])) }
   }
 }
 
@@ -49,4 +59,17 @@ test "a first drag's squeaks aren't saved up for the drop, when the browser firs
   wait(1s)
   tab.tap("Rub on wool")
   expect Speaker.heard == [plop_pitch, crackle_pitch, crackle_pitch, fanfare_pitch, first_squeak]
+}
+
+test "a sound waits a moment for a speaker that's starting, but not for long, nor with others" {
+  set_time_limit(120s)
+  (time_to_start, count) = each((50ms, 1), (2s, 0))
+  Speaker.is_warm = false
+  tab = open_party()
+  for _ in 0..3 { tab.press("left") }
+  wait(time_to_start)
+  Speaker.is_warm = true
+  wait(1s)
+  tab.press("left")
+  expect Speaker.heard == List.filled(count, 515.0) + [560.0]
 }
