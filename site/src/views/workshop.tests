@@ -1,7 +1,7 @@
-import test_tabs { BrowserTab, css }
+import test_tabs { BrowserTab, css, wait }
 import ../helpers {
   build_first_spark, cell, contents, copy_listed, fill_in, finish_first_spark, open_on_phone,
-  play_move, settle, standing,
+  open_party, play_move, put_down, settle, standing,
 }
 
 with test_tabs
@@ -65,6 +65,43 @@ test "a finger can press each of a finished room's buttons, on a phone either wa
   tab.tap("Copy link")
   expect tab.copied() == tab.value("Link")
   for button in ["Done", "Try it"] { tab.tap(button) }
+  expect tab.is_visible("Back to building")
+}
+
+// Presses a point of the window, whatever is there by now.
+fn press_at(tab: BrowserTab, x: F64, y: F64, has_mouse: Bool) {
+  party = tab.bounding_box(css(".party"))
+  if has_mouse {
+    tab.point_at(css(".party"), x - party.x, y - party.y)
+    tab.pointer_down()
+    tab.pointer_up()
+  } else {
+    tab.finger_down(css(".party"), x - party.x, y - party.y)
+    tab.finger_up()
+  }
+}
+
+test "two presses on the right end of Undo take back two edits" {
+  set_time_limit(240s)
+  (width, height) = each((390, 844), (844, 390), (820, 1180), (1280, 800))
+  has_mouse = width == 1280
+  tab = if has_mouse { open_party() } else { open_on_phone(width, height) }
+  build_first_spark(tab)
+  finish_first_spark(tab)
+  for pause in [1s, 0s] {
+    fill_in(tab, "Room's name", "Encore")
+    put_down(tab, "cat", "A1")
+    undo = tab.bounding_box("Undo")
+    for _ in 0..2 {
+      press_at(tab, undo.x + undo.width - 3.0, undo.y + undo.height / 2.0, has_mouse)
+      wait(pause)
+    }
+
+    expect contents(tab) == "rug on B3; paper scrap on E3; guest on H3"
+    expect tab.value("Room's name") == "First Spark" and standing(tab) == "Par 1" and fits(tab)
+  }
+
+  for button in ["Flip", "Undo", "Copy link", "Done", "Try it"] { tab.click(button) }
   expect tab.is_visible("Back to building")
 }
 
