@@ -1,8 +1,11 @@
-import test_tabs { BrowserTab, css, wait }
+import json
+import test_tabs { BoundingBox, BrowserTab, css, wait }
 import ../helpers {
   build_first_spark, cell, contents, copy_listed, fill_in, finish_first_spark, open_on_phone,
-  open_party, play_move, put_down, settle, standing,
+  open_listed, open_party, play_move, put_down, settle, standing,
 }
+import ../rules/helpers as rules { design_with, piece, won }
+import ../rules/rooms { placement }
 
 with test_tabs
 
@@ -103,6 +106,51 @@ test "two presses on the right end of Undo take back two edits" {
 
   for button in ["Flip", "Undo", "Copy link", "Done", "Try it"] { tab.click(button) }
   expect tab.is_visible("Back to building")
+}
+
+// Where the buttons are on the page. Its height counts too, since one that's scrolled to its end
+// moves if it gets shorter.
+fn places(tab: BrowserTab) -> (List<BoundingBox>, F64) {
+  page = tab.bounding_box(css("html"))
+  boxes = ["Undo", "Flip", "Try it"].map(button => tab.bounding_box(button))
+  (boxes.map(box => BoundingBox { ..box, y: box.y - page.y }), page.height)
+}
+
+// It has the widest par, a piece with a long name, and a win that a flip spoils.
+fn wordiest_room() -> Design {
+  draft = design_with([
+    piece(:guest, "D3"), piece(:rug, "E3"), piece(:cat, "F3"), piece(:rug, "A6"),
+    piece(:scrap, "B6"), piece(:balloon, "I1", charge: -12),
+  ])
+  misses = List.filled_by(9, i => placement("A6", if i % 2 == 0 { 2 } else { -2 }))
+  won(draft, misses + [placement("E3", 5)])
+}
+
+test "no edit that makes a draft moves Undo, Flip or Try it, and nor does undoing it" {
+  set_time_limit(300s)
+  tab = open_on_phone(390, 844)
+  tab.store_file("my-rooms/1", json.encode(wordiest_room()).bytes)
+  tab.reload()
+  open_listed(tab, "My rooms", 1)
+  tab.click("Remove")
+  for (width, height) in [
+    (320, 568), (360, 640), (390, 844), (744, 1133), (820, 1180), (568, 320), (740, 360),
+    (844, 390), (900, 303), (1024, 600), (1280, 800),
+  ] {
+    tab.resize(width, height)
+    at_first = places(tab)
+    for control in [cell("I1"), "Flip", "Goal"] {
+      if control == "Goal" { tab.type("Goal", "12") } else { tab.click(control) }
+      expect standing(tab) == "Draft" and places(tab) == at_first
+      tab.click("Undo")
+      expect standing(tab) == "Par 10" and places(tab) == at_first
+    }
+
+    tab.click("Flip")
+    expect fits(tab) and not tab.is_visible("Copy link")
+    tab.click("Undo")
+    expect fits(tab) and tab.is_visible("Copy link")
+  }
 }
 
 fn misfits(tab: BrowserTab) -> List<(Int, Int)> {
