@@ -62,6 +62,7 @@ button:not(.spot):enabled:hover { background: #5f4282; }
 button.primary { background: var(--gold); color: var(--night); }
 button.primary:enabled:hover { background: #ffe07d; }
 button[aria-pressed="true"] { box-shadow: 0 0 0 2px var(--gold); }
+button.unseen { visibility: hidden; }
 
 canvas { display: block; width: 100%; }
 
@@ -279,6 +280,8 @@ button.danger:enabled:hover { background: #dc3440; }
   .tip { font-size: 0.875rem; }
   #cloths { max-width: 280px; margin-inline: auto; }
   #status { margin-top: 8px; font-size: 0.9rem; }
+  /* The buttons are below the message, so it always has the three lines that the longest needs. */
+  .workshop #status { height: 3.9em; line-height: 1.3; overflow-y: auto; }
   .details { gap: 4px 10px; }
   .tools { grid-template-columns: repeat(auto-fill, minmax(52px, 1fr)); gap: 4px; }
   .party .tool { padding: 2px; font-size: 0.65rem; }
@@ -309,6 +312,7 @@ button.danger:enabled:hover { background: #dc3440; }
   .stage { position: sticky; top: 0; align-self: start; padding-top: 8px; }
   #room { border-radius: 12px; }
   #status { min-height: 0; margin-top: 6px; font-size: 0.875rem; line-height: 1.3; }
+  .workshop #status { height: auto; }
   .panel { padding: 6px 8px; border-radius: 12px; }
   .panel h2 { font-size: 1rem; }
   .panel :is(dt, small), .goal hgroup p, .tip { font-size: 0.8rem; line-height: 1.25; }

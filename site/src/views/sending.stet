@@ -18,10 +18,12 @@ action copy_link(made: Design) {
   if edit @sent is some(shown) { shown.is_copied = is_copied }
 }
 
-// A draft has no link.
-pub view CopyLink(made: Design, ...button) {
-  if not made.is_draft() {
-    <button on.click={copy_link(made)} ...><Icon name={icons.link}/>"Copy link"</button>
+// A draft has no link. With `keeps_place`, it leaves a gap, so that other buttons don't shift.
+pub view CopyLink(made: Design, keeps_place: Bool = false, ...button) {
+  if keeps_place or not made.is_draft() {
+    <button class.unseen={made.is_draft()} on.click={copy_link(made)} ...>
+      <Icon name={icons.link}/>"Copy link"
+    </button>
   }
 }
 

@@ -30,7 +30,7 @@ pub view Workshop(made: Design) {
         <button class="primary" on.click={editor.try_it()}>
           <Icon name={icons.play}/>"Try it"
         </button>
-        <CopyLink made={made}/>
+        <CopyLink made={made} keeps_place={true}/>
       </div>
     </div>
   </main>
