@@ -38,7 +38,9 @@ action resume() {
   restart if running
 
   context = audio_context() else return
-  if context.state != :running { await context.resume() catch _ {} }
+  if context.state != :running {
+    await context.resume() catch _ {}
+  }
 }
 
 fn schedule(context: AudioContext, tone: Tone) {
