@@ -113,3 +113,22 @@ test "a flip in the middle of a drag puts the piece back, and the rest of the dr
   tab.pointer_up()
   expect contents(tab) == "table on G2 to H3; cat on D3; guest on F3"
 }
+
+test "a second finger on the floor or the guest doesn't spoil the scrap's drag" {
+  set_time_limit(120s)
+  touched = each("I6", "H3")
+  tab = open_on_phone(390, 844)
+  build_first_spark(tab)
+  finish_first_spark(tab)
+  tab.finger_down(cell("E3"), 18.0, 18.0)
+  tab.finger_move(cell("E5"), 18.0, 18.0)
+  tab.finger_down(cell(touched), 18.0, 18.0, finger: 2)
+  tab.finger_up(finger: 2)
+  tab.finger_up()
+  expect said(tab).starts_with("Moved it to E5.")
+  tab.tap(cell("A1"))
+  expect said(tab) == "There's nothing on A1."
+  expect contents(tab) == "rug on B3; guest on H3; paper scrap on E5"
+  tab.tap("Undo")
+  expect contents(tab) == "rug on B3; paper scrap on E3; guest on H3" and standing(tab) == "Par 1"
+}

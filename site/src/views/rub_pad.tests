@@ -1,5 +1,8 @@
 import test_tabs { BrowserTab, css }
-import ../helpers { balloon_charge, contents, enter, ledger, open_party, place, rub, score, settle }
+import ../helpers {
+  balloon_charge, contents, drop_on, enter, ledger, open_on_phone, open_party, place, rub, score,
+  settle,
+}
 
 with test_tabs
 
@@ -84,4 +87,21 @@ test "what a key does on the way out isn't taken back" {
   tab.press(key)
   sweep(tab, [-30])
   expect balloon_charge(tab) == charge and ledger(tab) == ["0", charge, "0", charge]
+}
+
+test "a second finger on the plastic doesn't rub, or spoil the first one's drag" {
+  set_time_limit(120s)
+  tab = open_on_phone(390, 844)
+  tab.finger_down(css(pad), 130.0, 50.0)
+  for x in [10.0, 130.0, 30.0] { tab.finger_move(css(pad), x, 50.0) }
+  expect balloon_charge(tab) == "−6"
+  tab.finger_down(css(pad), 250.0, 90.0, finger: 2)
+  tab.finger_up(finger: 2)
+  expect balloon_charge(tab) == "−6"
+  for x in [130.0, 10.0, 130.0] { tab.finger_move(css(pad), x, 50.0) }
+  expect balloon_charge(tab) == "−12"
+  drop_on(tab, "B3")
+  settle(tab)
+  expect score(tab) == ["3 goal 2", "1 par 1"] and contents(tab).contains("guest on H3 with −3")
+  expect ledger(tab) == ["0", "−12", "0", "−12"]
 }
