@@ -132,3 +132,47 @@ test "a second finger on the floor or the guest doesn't spoil the scrap's drag" 
   tab.tap("Undo")
   expect contents(tab) == "rug on B3; paper scrap on E3; guest on H3" and standing(tab) == "Par 1"
 }
+
+// The second finger comes down after `lands` of the first one's moves. It slides off the floor, and
+// is lifted at once or else after the drop.
+test "a drag ends as it would have, wherever and whenever another finger touches the floor" {
+  set_time_limit(300s)
+  touched = each("I6", "B2", "F3", "F5")
+  tab = open_on_phone(390, 844)
+  furnish(tab)
+  for lands in 0..3 {
+    for stays in [false, true] {
+      tab.finger_down(cell("F3"), 18.0, 18.0)
+      for moves, square in ["F4", "F5", ""] {
+        if moves == lands {
+          tab.finger_down(cell(touched), 8.0, 8.0, finger: 2)
+          tab.finger_move(css("#status"), 100.0, 20.0, finger: 2)
+          if not stays { tab.finger_up(finger: 2) }
+        }
+
+        if square == "" { tab.finger_up() } else { tab.finger_move(cell(square), 18.0, 18.0) }
+      }
+
+      if stays { tab.finger_up(finger: 2) }
+      expect contents(tab) == "table on B2 to C3; cat on F5" and said(tab) == "Moved it to F5."
+      tab.press("z")
+    }
+  }
+}
+
+// A browser makes a click of a lone finger's tap, which it doesn't of a second finger's.
+test "a tap on the floor does nothing while the mouse has hold of a piece" {
+  set_time_limit(120s)
+  tab = open_party()
+  furnish(tab)
+  tab.click("Remove")
+  tab.hover(cell("F3"))
+  tab.pointer_down()
+  for square in ["F3", "F5"] {
+    tab.point_at(cell(square), 30.0, 30.0)
+    tab.tap(cell("B2"))
+  }
+
+  tab.pointer_up()
+  expect contents(tab) == "table on B2 to C3; cat on F5"
+}

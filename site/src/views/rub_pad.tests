@@ -105,3 +105,47 @@ test "a second finger on the plastic doesn't rub, or spoil the first one's drag"
   expect score(tab) == ["3 goal 2", "1 par 1"] and contents(tab).contains("guest on H3 with −3")
   expect ledger(tab) == ["0", "−12", "0", "−12"]
 }
+
+// The second finger comes down after `lands` of the first one's strokes. It rubs, and is lifted at
+// once or else after the drop.
+test "a drag ends as it would have, wherever and whenever another finger touches the cloths" {
+  set_time_limit(300s)
+  (from, to) = each((20.0, 120.0), (260.0, 160.0))
+  tab = open_on_phone(390, 844)
+  for lands in 0..3 {
+    for stays in [false, true] {
+      tab.finger_down(css(pad), 130.0, 50.0)
+      for strokes, x in [10.0, 130.0, 130.0] {
+        if strokes == lands {
+          tab.finger_down(css(pad), from, 90.0, finger: 2)
+          tab.finger_move(css(pad), to, 90.0, finger: 2)
+          if not stays { tab.finger_up(finger: 2) }
+        }
+
+        tab.finger_move(css(pad), x, 50.0)
+      }
+
+      drop_on(tab, "B3")
+      if stays {
+        tab.finger_move(css(pad), from, 90.0, finger: 2)
+        tab.finger_up(finger: 2)
+      }
+
+      expect ledger(tab) == ["0", "−4", "0", "−4"] and score(tab)[1] == "1 par 1"
+      tab.press("r")
+    }
+  }
+}
+
+test "a touch that's interrupted doesn't end the mouse's drag" {
+  set_time_limit(120s)
+  tab = open_party()
+  pick_up(tab, 145)
+  sweep(tab, [30, 145])
+  tab.finger_down(css(pad), 250.0, 90.0)
+  tab.cancel_touch()
+  sweep(tab, [30, 145])
+  carry_over_wool_to(tab, "B3")
+  tab.pointer_up()
+  expect contents(tab).contains("your balloon on B3 with −8")
+}
