@@ -98,8 +98,15 @@ pub view PlanBoard(made: Design) {
     follow()
   }
 
+  // During a drag, only its own pointer says where the piece would go.
+  fn point_to(square: Square?) {
+    @pointed = if @drag.is_lifted { dragged_to() } else { square }
+  }
+
+  fn dragged_to() -> Square? { square_at_pixel(@drag.pointer.x, @drag.pointer.y) }
+
   fn follow() {
-    @pointed = square_at_pixel(@drag.pointer.x, @drag.pointer.y)
+    @pointed = dragged_to()
     if not @has_dragged and @pressed is some(square) and @pointed != square {
       @has_dragged = true
       if made.plan == @plan_at_press { editor.pick_up(square) }
@@ -111,7 +118,9 @@ pub view PlanBoard(made: Design) {
     @pointed = none
   }
 
+  // A drag belongs to the pointer that began it, so another's press or click does nothing.
   fn press(square: Square, event: PointerEvent) {
+    if @drag.is_pressed { return }
     @has_dragged = false
     @plan_at_press = made.plan
     if made.plan.piece_on(square) is not none { @drag.begin(square, event.handle, on_handle: true) }
@@ -119,7 +128,7 @@ pub view PlanBoard(made: Design) {
 
   // A drag that comes back to where it began ends with a click. Enter has no count of clicks.
   fn click(square: Square, event: PointerEvent) {
-    if event.click_count == 0 or not @has_dragged { editor.use_tool(square) }
+    if event.click_count == 0 or not (@has_dragged or @drag.is_pressed) { editor.use_tool(square) }
   }
 
   fn cancel() {
@@ -129,7 +138,7 @@ pub view PlanBoard(made: Design) {
 
   pieces = made.plan.pieces.map(describe_piece)
 
-  <div class="board" on.pointerleave={@pointed = none}>
+  <div class="board" on.pointerleave={point_to(none)}>
     <canvas
       id="room"
       role="img"
@@ -146,8 +155,8 @@ pub view PlanBoard(made: Design) {
           aria-label="{square.name()}, {piece?.shape.label else "empty"}"
           tabindex={if square == @cursor { 0 } else { -1 }}
           on.focus={@cursor = square}
-          on.blur={if @pointed == square { @pointed = none }}
-          on.pointerenter={@pointed = if event.touch { none } else { square }}
+          on.blur={if @pointed == square { point_to(none) }}
+          on.pointerenter={point_to(if event.touch { none } else { square })}
           on.pointerdown={press(square, event)}
           on.click={click(square, event)}
         />

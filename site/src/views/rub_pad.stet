@@ -18,15 +18,20 @@ fn point_of(event: PointerEvent) -> Point {
 pub view RubPad() {
   var stroke: Stroke? = none
 
+  // A drag belongs to the pointer that began it.
+  fn is_stray(event: PointerEvent) -> Bool {
+    @stroke is some(current) and current.pointer != event.id
+  }
+
   fn begin(event: PointerEvent) {
-    if event.button == 0 {
+    if event.button == 0 and not is_stray(event) {
       @stroke = Stroke(event.id, point_of(event), play.attempt.balloon_charge)
     }
   }
 
   fn follow(event: PointerEvent) {
     var current = @stroke else return
-    if current.pointer != event.id { return }
+    if is_stray(event) { return }
 
     // A move can bring a dozen rubs at once, and as many squeaks would be loud.
     for i, cloth in current.move_to(point_of(event), play.attempt.balloon_charge) {
@@ -39,7 +44,7 @@ pub view RubPad() {
 
   fn finish(event: PointerEvent) {
     current = @stroke else return
-    if current.pointer != event.id { return }
+    if is_stray(event) { return }
     for cloth in current.rubs_on_release() { play.rub(cloth) }
     if board.square_of(event) is some(square) { play.place(square) }
     let_go()
@@ -64,7 +69,7 @@ pub view RubPad() {
       on.pointerdown={begin(event)}
       on.pointermove={follow(event)}
       on.pointerup={finish(event)}
-      on.pointercancel={let_go()}
+      on.pointercancel={if not is_stray(event) { let_go() }}
     ></canvas>
     <div class="buttons">
       for cloth in Cloth.all {
