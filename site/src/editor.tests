@@ -52,6 +52,24 @@ test "a new goal or floor makes a draft, Undo brings the par back, and a new nam
   expect contents(tab) == first_spark and standing(tab) == "Par 1"
 }
 
+test "a name loses the spaces at its ends, and its length is counted without them" {
+  set_time_limit(120s)
+  tab = open_party()
+  build_first_spark(tab)
+  finish_first_spark(tab)
+  fill_in(tab, "Guest's name", " Mary Ann ")
+  expect tab.value("Guest's name") == "Mary Ann" and standing(tab) == "Par 1"
+  longest = "x".repeat(24)
+  tab.type("Room's name", " {longest} ")
+  expect not said(tab).starts_with("A name has to have")
+  tab.press("enter")
+  expect tab.value("Room's name") == longest
+  fill_in(tab, "Guest's name", "   ")
+  expect said(tab) == "A name has to have 1 to 24 characters."
+  tab.click("Try it")
+  expect tab.is_visible("Make Mary Ann's hair stand up!") and tab.is_visible("Mary Ann's charge")
+}
+
 test "things that begin touching share nothing until the first placement" {
   set_time_limit(120s)
   tab = open_party()

@@ -1,3 +1,4 @@
+import codec
 import json
 import test_tabs { BrowserTab, css }
 import ../helpers {
@@ -111,6 +112,28 @@ test "the same room with another win is listed once, but gives the hints of the 
   expect said(tab) == "Hint: rub the balloon to +10, and set it on B3."
   show_list(tab, "From friends")
   expect link_from(tab) == first_spark_link
+}
+
+// Names used to be saved and sent with the spaces at their ends.
+const spaced_json = first_spark_json.replace(`"Sam"`, `"Sam "`)
+
+// Leaves a friend's room in the browser just as opening its link always has.
+fn store_gift(tab: BrowserTab, made: Str, number: Int, best: Int) {
+  draft = made.replace(`{"square":{"x":1,"y":2},"charge":-12}`, "")
+  id = codec.base64_url(`{"draft":` + draft + `,"par":1}`)
+  gift = `{"made":` + made + `,"number":` + "{number}" + `,"best":` + "{best}" + `}`
+  tab.store_file("friends-rooms/{id}", gift.bytes)
+  tab.reload()
+}
+
+test "an old link to a guest named with a space reads properly, and keeps its one result" {
+  set_time_limit(120s)
+  tab = open_party()
+  store_gift(tab, spaced_json, 1, 1)
+  tab.visit("/#{fragment_holding(spaced_json)}")
+  expect listed(tab, "From friends") == ["First Spark: Par 1"]
+  expect stars_in(tab, "From friends") == 3
+  expect tab.texts(css(".score dt"))[0] == "Sam's charge"
 }
 
 test "a copy of a friend's room is a draft of my own, and editing it leaves theirs alone" {
