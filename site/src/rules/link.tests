@@ -19,6 +19,34 @@ test "any names come through, in a copy of any room" (name: Name, guest_name: Na
   expect from_fragment(to_fragment(made)) == made
 }
 
+type Spaces = List<Space>
+
+table Space | text: Str {
+  plain     | " "
+  tab       | "\t"
+  no_break  | "\u{a0}"
+  wide      | "\u{3000}"
+}
+
+test "an old link's names read without the spaces at their ends, and it looks and plays as it did" (
+  before: Spaces,
+  inside: Spaces,
+  after: Spaces,
+) {
+  spaces = [before, inside, after].map(some_spaces => some_spaces.map(it => it.text).join(""))
+  name = "Mary{spaces[1]}Ann"
+  written = Name.of("{spaces[0]}{name}{spaces[2]}") else return
+  text = first_spark_json
+    .replace(`"Sam"`, json.encode(written))
+    .replace(`"First Spark"`, json.encode(written))
+  room = (from_fragment(fragment_holding(text)) else panic("it can't be read")).room()
+  expect room.name == name and room.guest == name and room.tip == "Make {name}'s hair stand up!"
+  expect room.floor == first_spark().room().floor and room.solution == [placement("B3", -12)]
+  for shown in [room, copy_of(room).room()] {
+    expect shown.decor() == written.bytes.sum(byte => Int(byte))
+  }
+}
+
 test "a link that's cut off anywhere is damaged" {
   whole = fragment_holding(first_spark_json)
   for size in 0..whole.size { expect from_fragment(whole[..size]) is none }

@@ -136,6 +136,52 @@ test "an old link to a guest named with a space reads properly, and keeps its on
   expect tab.texts(css(".score dt"))[0] == "Sam's charge"
 }
 
+// A test sees this kind of space in a text, where it wouldn't see a plain one at the end.
+const wide_space = "\u{3000}"
+
+fn shows_name_cleanly(tab: BrowserTab, name: Str) -> Bool {
+  tab.screen().contains(name) and not tab.screen().contains(wide_space)
+}
+
+test "no screen shows the spaces that an old room's names have at their ends" {
+  set_time_limit(180s)
+  made = first_spark_json
+    .replace("First Spark", "{wide_space}My  Den{wide_space}")
+    .replace("Sam", "{wide_space}Sam{wide_space}")
+  tab = open_party(address: "/#{fragment_holding(made)}")
+  tab.store_file("my-rooms/1", made.bytes)
+  expect shows_name_cleanly(tab, "Make Sam's hair stand up!")
+  play_move(tab, -12, "B3")
+  expect shows_name_cleanly(tab, "Sam's hair is standing on end!")
+  for list in ["From friends", "My rooms"] {
+    show_list(tab, list)
+    expect shows_name_cleanly(tab, "Den")
+    for (button, answer) in [("Copy link", "Done"), (css(".delete"), "Cancel")] {
+      tab.click(button)
+      expect shows_name_cleanly(tab, "Den")
+      tab.click(answer)
+    }
+  }
+
+  open_listed(tab, "My rooms", 1)
+  expect tab.value("Room's name") == "My  Den" and tab.value("Guest's name") == "Sam"
+  expect standing(tab) == "Par 1" and link_from(tab) == "/#{fragment_holding(made)}"
+}
+
+test "old rooms that differ only by a space keep their own results, and a new one shares one" {
+  set_time_limit(180s)
+  tab = open_party()
+  store_gift(tab, spaced_json, 1, 4)
+  tab.visit(first_spark_link)
+  expect listed(tab, "From friends").size == 1 and stars_in(tab, "From friends") == 1
+  store_gift(tab, first_spark_json, 2, 2)
+  for (made, stars) in [(spaced_json, 3 + 2), (first_spark_json, 3 + 3)] {
+    tab.visit("/#{fragment_holding(made)}")
+    play_move(tab, -12, "B3")
+    expect listed(tab, "From friends").size == 2 and stars_in(tab, "From friends") == stars
+  }
+}
+
 test "a copy of a friend's room is a draft of my own, and editing it leaves theirs alone" {
   set_time_limit(120s)
   tab = open_party(address: first_spark_link)
