@@ -2,7 +2,7 @@
 import extra/undo { History }
 import ./editor_words as words
 import ./play
-import ./rules/design { Design, Edit, Name }
+import ./rules/design { Design, Edit, name_from }
 import ./rules/grid { Square }
 import ./rules/pieces { Piece, Shape, piece_at }
 import ./rules/plan { count_of }
@@ -116,12 +116,12 @@ pub fn remove_at(square: Square) {
 
 pub fn rename(typed: Str, is_guest: Bool) {
   check_name(typed)
-  name = Name.of(typed) else return
+  name = name_from(typed) else return
   apply(if is_guest { :name_guest(name) } else { :name_room(name) })
 }
 
 pub fn check_name(typed: Str) {
-  @news = if Name.of(typed) is none { words.name_rule } else { none }
+  @news = if name_from(typed) is none { words.name_rule } else { none }
 }
 
 pub fn apply(change: Edit) {

@@ -4,7 +4,7 @@ import page
 import storage
 import ./rules/design { Design }
 import ./rules/game { Game }
-import ./rules/gift { Gift, key_of }
+import ./rules/gift { Gift, id_for }
 
 live my_records = storage.records<Design>("my-rooms")
 live gift_records = storage.records<Gift>("friends-rooms")
@@ -40,7 +40,7 @@ pub fn record_my_win(id: Str, game: Game) {
 pub fn receive(made: Design) -> Text {
   proved require not made.is_draft()
 
-  id = key_of(made)
+  id = id_for(made, @gift_records.all)
   latest = @gift_records.all.map((_, other) => other.number).max() else 0
   if gift(id) is none { @gift_records.set(id, Gift(made, latest + 1)) }
   id

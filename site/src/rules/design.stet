@@ -1,5 +1,6 @@
 // A room that a player has made. It's a draft until they've won it.
 import json { Json }
+import unicode
 import ./game { Game, Placement }
 import ./grid { Square }
 import ./hints { wins }
@@ -13,6 +14,8 @@ pub const max_par = 10
 
 pub type Name = Text where 1 <= it.char_count() <= max_name_length and not it.is_blank()
 pub type Goal = Int where 1 <= it <= max_charge
+
+pub fn name_from(typed: Str) -> Name? { Name.of(unicode.trim(typed)) }
 
 pub type Design {
   pub readonly name: Name,
@@ -70,7 +73,7 @@ pub fn Design.room(self) -> Room {
   tip = if @is_draft() {
     "Win it in {max_par} placements or fewer to finish it. Then you can send it."
   } else {
-    "Make {@guest}'s hair stand up!"
+    "Make {unicode.trim(@guest)}'s hair stand up!"
   }
 
   Room { name: @name, guest: @guest, goal: @goal, tip, floor: @plan.floor(), solution: @solution }

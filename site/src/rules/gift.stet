@@ -1,6 +1,7 @@
 // A room that came from a friend, with the best result that it has had here.
 import codec
 import json { Json }
+import unicode
 import ./design { Design }
 import ./game { Game }
 import ./progress { stars_for }
@@ -43,6 +44,34 @@ pub proof fn keys_tell_rooms_apart(a: Design, b: Design) {
   claim read_key(key_of(a)) == identity_of(a)
     and read_key(key_of(b)) == identity_of(b)
     and (key_of(a) == key_of(b)) == is_same
+}
+
+// Where a room belongs among those that are here. An older one's names, and so its key, may have
+// spaces at their ends, but it's the same room to a player.
+pub fn id_for(made: Design, gifts: Map<Text, Gift>) -> Text {
+  // A link that has been opened before finds its own result.
+  claim if gifts.has(key_of(made)) { result == key_of(made) }
+
+  // It's never listed twice, and never takes a different room's result.
+  claim if any _, gift in gifts { reads_the_same(gift.made, made) } { gifts.has(result) }
+  claim result == key_of(made)
+    or (gifts.get(result) is some(gift) and reads_the_same(gift.made, made))
+
+  own = key_of(made)
+  if gifts.has(own) { return own }
+  for id, gift in gifts {
+    if reads_the_same(gift.made, made) { return id }
+  }
+
+  own
+}
+
+fn reads_the_same(a: Design, b: Design) -> Bool {
+  unicode.trim(a.name) == unicode.trim(b.name)
+    and unicode.trim(a.guest) == unicode.trim(b.guest)
+    and a.plan == b.plan
+    and a.goal == b.goal
+    and a.solution.size == b.solution.size
 }
 
 fn read_key(id: Str) -> Identity? {

@@ -9,6 +9,8 @@ test "a different name, guest, floor, goal or par is a different room, but a dif
   made = won(first_spark(), in_one)
   expect key_of(won(first_spark(), [placement("B3", 10)])) == key_of(made)
   expect key_of(won(first_spark(), [placement("B3", 6), in_one[0]])) != key_of(made)
+  here = Map.of([Gift(made, 1)], gift => (key_of(gift.made), copy gift))
+  expect id_for(won(first_spark(), [placement("B3", 6), in_one[0]]), here) != key_of(made)
   for change in [
     Edit.name_room("Other"), Edit.name_guest("Other"), Edit.set_goal(3),
     Edit.add(piece(:rug, "A1")),
@@ -16,6 +18,7 @@ test "a different name, guest, floor, goal or par is a different room, but a dif
     var other = first_spark()
     other.apply(change)
     expect key_of(won(other, in_one)) != key_of(made)
+    expect id_for(won(other, in_one), here) != key_of(made)
   }
 }
 

@@ -1,4 +1,5 @@
 // The rooms of the party, in the order that they're played. floor.stet explains the plans.
+import unicode
 import ./floor { Floor, read_plan }
 import ./game { Game, Placement }
 import ./grid { Square }
@@ -17,6 +18,11 @@ pub data Room {
 
 pub fn Room.par(self) -> Int { @solution.size }
 pub fn Room.is_draft(self) -> Bool { @solution.is_empty() }
+
+// An older room's names may have spaces at their ends. Those are kept, since its link, its looks
+// and a friend's result go by them, so these are the names to show.
+pub fn Room.shown_name(self) -> Text { unicode.trim(@name) }
+pub fn Room.shown_guest(self) -> Text { unicode.trim(@guest) }
 
 // Chooses the wallpaper and the guest's looks. It goes by their name, so a copy or a link has the
 // same.

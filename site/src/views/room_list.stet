@@ -110,7 +110,7 @@ pub view RoomList(on.close) {
               <li>
                 <Card
                   room={room}
-                  title={room.name}
+                  title={room.shown_name()}
                   is_current={play.is_visiting(id)}
                   on.choose={choose(:editing(id), room)}
                 >
@@ -132,7 +132,7 @@ pub view RoomList(on.close) {
               <li>
                 <Card
                   room={room}
-                  title={room.name}
+                  title={room.shown_name()}
                   is_current={play.is_visiting(id)}
                   on.choose={choose(:friend(id), room)}
                 >
@@ -167,9 +167,11 @@ view Card(room: Room, title: Str, is_current: Bool, children: view(), on.choose)
 }
 
 view CardButtons(id: Str, made: Design) {
+  name = made.room().shown_name()
+
   <div class="buttons">
     <CopyLink made={made}/>
-    <button class="delete" aria-label="Delete {made.name}" on.click={ask_to_delete(id, made.name)}>
+    <button class="delete" aria-label="Delete {name}" on.click={ask_to_delete(id, name)}>
       <Icon name={icons.trash_2}/>
       if made.is_draft() { "Delete" }
     </button>

@@ -37,10 +37,12 @@ pub view Workshop(made: Design) {
 }
 
 view Details(made: Design) {
+  room = made.room()
+
   <section class="details panel">
-    <NameField label="Room's name" name={made.name} is_guest={false}/>
-    <p class="standing" class.finished={not made.is_draft()}>{par_or_draft(made.room())}</p>
-    <NameField label="Guest's name" name={made.guest} is_guest={true}/>
+    <NameField label="Room's name" name={room.shown_name()} is_guest={false}/>
+    <p class="standing" class.finished={not made.is_draft()}>{par_or_draft(room)}</p>
+    <NameField label="Guest's name" name={room.shown_guest()} is_guest={true}/>
     <label>
       "Goal"
       <select value={made.goal} on.change={editor.apply(:set_goal(value))}>
