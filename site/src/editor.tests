@@ -1,8 +1,8 @@
 import test_tabs { BrowserTab }
 import ./helpers {
-  build_first_spark, cell, color_on, contents, copy_listed, enter, fill_in, finish_first_spark,
-  link_from, listed, new_room, open_listed, open_party, play_move, put_down, said, score, show_list,
-  standing,
+  balloon_charge, build_first_spark, cell, color_on, contents, copy_listed, enter, fill_in,
+  finish_first_spark, link_from, listed, new_room, open_listed, open_party, play_move, put_down,
+  said, score, show_list, standing,
 }
 
 with test_tabs
@@ -50,6 +50,32 @@ test "a new goal or floor makes a draft, Undo brings the par back, and a new nam
   expect contents(tab) == "rug on B3; guest on H3" and standing(tab) == "Draft"
   tab.click("Undo")
   expect contents(tab) == first_spark and standing(tab) == "Par 1"
+}
+
+test "a goal that's changed back by hand leaves a draft, until both changes are undone" {
+  set_time_limit(120s)
+  tab = open_party()
+  build_first_spark(tab)
+  finish_first_spark(tab)
+  for goal in ["3", "2"] { tab.type("Goal", goal) }
+  expect standing(tab) == "Draft" and said(tab) == "The goal is now 2."
+  tab.click("Undo")
+  expect standing(tab) == "Draft" and tab.value("Goal") == "3"
+  tab.click("Undo")
+  expect standing(tab) == "Par 1" and tab.value("Goal") == "2"
+}
+
+test "the game's Undo takes back a maker's winning placement, but not the par that it earned" {
+  set_time_limit(120s)
+  tab = open_party()
+  build_first_spark(tab)
+  tab.click("Try it")
+  play_move(tab, -12, "B3")
+  tab.click("Undo")
+  expect contents(tab) == "paper scrap on E3; guest on H3" and balloon_charge(tab) == "−12"
+  expect score(tab)[1] == "0 par 1"
+  tab.click("Back to building")
+  expect standing(tab) == "Par 1"
 }
 
 test "a name loses the spaces at its ends, and its length is counted without them" {

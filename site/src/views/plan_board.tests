@@ -114,6 +114,26 @@ test "a flip in the middle of a drag puts the piece back, and the rest of the dr
   expect contents(tab) == "table on G2 to H3; cat on D3; guest on F3"
 }
 
+test "Escape puts a dragged piece back for good, and choosing a tool puts a clicked one back" {
+  set_time_limit(120s)
+  tab = open_party()
+  build_first_spark(tab)
+  tab.hover(cell("E3"))
+  tab.pointer_down()
+  tab.point_at(cell("E5"), 30.0, 30.0)
+  expect said(tab) == "Where should the paper scrap on E3 go?"
+  tab.press("escape")
+  tab.point_at(cell("E6"), 30.0, 30.0)
+  tab.pointer_up()
+  expect contents(tab) == "rug on B3; paper scrap on E3; guest on H3"
+
+  tab.click("Move")
+  tab.click(cell("E3"))
+  expect said(tab) == "Where should the paper scrap on E3 go?"
+  put_down(tab, "cat", "A1")
+  expect contents(tab) == "cat on A1; rug on B3; paper scrap on E3; guest on H3"
+}
+
 test "a second finger on the floor or the guest doesn't spoil the scrap's drag" {
   set_time_limit(120s)
   touched = each("I6", "H3")

@@ -1,5 +1,7 @@
 import test_tabs { BrowserTab, css }
-import ../helpers { enter, open_party, place, rub, score, settle }
+import ../helpers {
+  build_first_spark, enter, open_party, place, play_move, rub, score, settle, standing,
+}
 
 with test_tabs
 
@@ -112,4 +114,34 @@ test "a player who has won every room comes back to the first" {
   expect tab.is_visible("Room 1 of 16")
   tab.click("Rooms")
   expect tab.is_visible("48 of 48 stars")
+}
+
+test "a maker's win in eleven placements leaves a draft, and the card says so" {
+  set_time_limit(240s)
+  tab = open_party()
+  build_first_spark(tab)
+  tab.click("Try it")
+  for _ in 0..5 {
+    for charge in [-6, 6] { play_move(tab, charge, "B3") }
+  }
+
+  play_move(tab, -12, "B3")
+  expect tab.texts(css(".victory p"))
+    == ["You did it in 11 placements. It's a draft until you do it in 10 or fewer."]
+  expect tab.texts(css(".victory button")) == ["Play again", "Back to building"]
+  expect not tab.is_visible("Copy link")
+  tab.click("Back to building")
+  expect standing(tab) == "Draft"
+}
+
+test "the last room's card wishes Grandma a happy birthday, and has no next room" {
+  set_time_limit(180s)
+  tab = open_party()
+  enter(tab, 16)
+  for (charge, square) in [(-10, "I6"), (-11, "I3"), (-12, "I6")] { play_move(tab, charge, square) }
+  expect tab.texts(css(".victory :is(h2, p)"))
+    == ["Happy birthday, Grandma!", "You did it in 3 placements. That can't be beaten."]
+  expect tab.texts(css(".victory button")) == ["Play again", "See your stars"]
+  tab.reload()
+  expect tab.is_visible("Room 1 of 16")
 }

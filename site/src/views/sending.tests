@@ -192,6 +192,18 @@ test "a copy of a friend's room is a draft of my own, and editing it leaves thei
   expect contents(tab) == "paper scrap on E3; guest on H3" and score(tab)[1] == "0 par 1"
 }
 
+test "a copy of an old room keeps its name as it was written, and so has the same link" {
+  set_time_limit(120s)
+  link = "/#{fragment_holding(spaced_json)}"
+  tab = open_party(address: link)
+  copy_listed(tab, "From friends", 1)
+  expect standing(tab) == "Draft" and tab.value("Guest's name") == "Sam"
+  finish_first_spark(tab)
+  expect link_from(tab) == link
+  tab.visit(link)
+  expect listed(tab, "From friends") == ["First Spark: Par 1"]
+}
+
 test "a damaged link says so, saves nothing, and leaves the usual game to play" {
   set_time_limit(180s)
   tab = open_party(address: first_spark_link)
