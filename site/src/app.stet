@@ -8,6 +8,7 @@ import ./editor_keys
 import ./keys
 import ./play
 import ./replay { Replay }
+import ./rules/design
 import ./rules/game { Game }
 import ./rules/rooms { Room }
 import ./shelf
@@ -29,9 +30,12 @@ with Speaker = BrowserSpeaker {}
 // `record_win` makes each of its callers prove that the game is won.
 claim before play.record_win(_, _) { Game.place returned _ }
 
-// There's no other way to save one, or to begin a game. The shelf's rooms are kept apart, as files.
+// There's no other way to save one. The shelf's rooms are kept apart, as files.
 claim never uses Storage.set except [play.record_win, sound.toggle, Storage.set_file]
-claim never uses Game.new except [Room.start]
+
+// Every game that's played begins at a room's start. The one that checks a par never gets out of
+// `is_won_by`, which returns a Bool.
+claim never uses Game.new except [Room.start, design.is_won_by]
 
 // A room is deleted only when the player has said yes.
 claim before shelf.delete(_) { dialog.confirm returned true }

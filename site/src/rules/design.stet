@@ -3,9 +3,9 @@ import json { Json }
 import unicode
 import ./game { Game, Placement }
 import ./grid { Square }
-import ./hints { wins }
 import ./pieces { Piece }
 import ./plan { Plan, count_of, plan_of }
+import ./playthrough { wins }
 import ./rooms { Room }
 import ./things { max_charge }
 
@@ -45,8 +45,9 @@ pub Design is StandIn {
 
 pub Design is Json
 
+// It takes a Design's parts, since a finished one can't exist until they've passed this.
 fn is_won_by(way: [Placement], plan: Plan, goal: Int) -> Bool {
-  wins(Room { name: "", guest: "", goal, tip: "", floor: plan.floor(), solution: [] }.start(), way)
+  wins(Game(plan.floor(), goal), way)
 }
 
 pub fn Design.new() -> Design {

@@ -1,7 +1,8 @@
 import ./floor { Floor }
 import ./helpers { design_with, first_spark, piece, played, square, won }
-import ./hints { after, every_placement, hint_for }
+import ./hints { every_placement, hint_for }
 import ./link { from_fragment, to_fragment }
+import ./playthrough { after, wins }
 import ./rooms { placement }
 
 const in_one: List<Placement> = [placement("B3", -12)]

@@ -2,9 +2,9 @@ import codec
 import ./design { Design }
 import ./game { Game, Placement }
 import ./grid { Area, Square, rows }
-import ./hints { after }
 import ./pieces { Piece }
 import ./plan { Plan }
+import ./playthrough { after }
 import ./rooms { placement }
 import ./things { Charge, Kind, Thing }
 

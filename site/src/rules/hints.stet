@@ -1,5 +1,6 @@
 // A hint gives the next placement of a way to win, or else leads back to the room's own solution.
 import ./game { Game, Placement }
+import ./playthrough { wins }
 import ./things { max_charge }
 
 pub type Hint = place(Placement) | undo(count: Int)
@@ -23,27 +24,6 @@ pub fn hint_for(game: Game, solution: [Placement]) -> Hint? {
   }
 
   none
-}
-
-// Whether each placement is accepted, and the game is won by the last of them.
-pub fn wins(game: Game, way: [Placement]) -> Bool {
-  move = way.first() else return game.is_won()
-  after(game, move) is some(next) and wins(next, way[1..])
-}
-
-// The game once the balloon has been rubbed to this charge and set down, unless that's refused.
-pub fn after(game: Game, move: Placement) -> Game? {
-  claim if result is some(next) { next.placements == game.placements + [move] }
-
-  var next = game
-  while next.balloon_charge != move.charge {
-    if not next.rub(if next.balloon_charge < move.charge { :plastic } else { :wool }) {
-      return none
-    }
-  }
-
-  _ = next.place(move.square) catch _ { return none }
-  next
 }
 
 pub fn every_placement(game: Game) -> List<Placement> {

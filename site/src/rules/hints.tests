@@ -1,4 +1,5 @@
 import ./grid { Square }
+import ./playthrough { after }
 import ./rooms { Room, placement }
 
 fn hint_after(room: Room, move: Placement) -> Hint? {

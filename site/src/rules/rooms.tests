@@ -1,6 +1,7 @@
 import ./grid { Area }
-import ./hints { after, every_placement }
+import ./hints { every_placement }
 import ./motion { is_tidy }
+import ./playthrough { after }
 import ./reaction { step }
 import ./things { Thing, max_charge }
 

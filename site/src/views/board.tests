@@ -3,7 +3,7 @@ import ../helpers {
   color_on, contents, drop_on, enter, ledger, open_on_phone, open_party, place, point_to, rub, said,
   score, settle, tap_on,
 }
-import ../rules/hints { after }
+import ../rules/playthrough { after }
 import ../rules/rooms { placement }
 
 with test_tabs
