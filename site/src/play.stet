@@ -43,7 +43,6 @@ pub live tried: Design? = if @visit is :trying(id)
 
 // The par of the player's own room changes as they win it.
 pub live room = @tried?.room() else @entered
-pub live decor = @room.decor()
 
 // `attempt` is ahead of the picture during a replay, so the page's figures come from these.
 pub live shown = @playing?.nearest() else @attempt.position()

@@ -39,7 +39,7 @@ pub fn describe_room(things: [Thing], furniture: [Furniture]) -> Text {
 }
 
 pub fn status(room: Room, game: Game, notice: Notice?, looked_at: Thing?) -> Text {
-  if game.is_won() { return "{room.shown_guest()}'s hair is standing on end!" }
+  if game.is_won() { return "{room.guest}'s hair is standing on end!" }
   match notice {
     some(:refused(:off_the_rug)) => "No sneaking closer! The balloon has to go on a purple rug."
     some(:refused(:taken)) => "Something is on that square already."

@@ -20,6 +20,6 @@ pub fn draw_setting(pen: Pen, floor: Floor, decor: Int, time: F64, source: Thing
 
 // Draws a room as it is before anything has been played.
 pub fn draw_room(pen: Pen, room: Room, time: F64) {
-  draw_setting(pen, room.floor, room.decor(), time)
-  draw_sprites(pen, sprites_at_rest(room.floor.things), room.decor(), room.goal, time)
+  draw_setting(pen, room.floor, room.decor, time)
+  draw_sprites(pen, sprites_at_rest(room.floor.things), room.decor, room.goal, time)
 }

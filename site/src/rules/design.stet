@@ -6,7 +6,7 @@ import ./grid { Square }
 import ./pieces { Piece }
 import ./plan { Plan, count_of, plan_of }
 import ./playthrough { wins }
-import ./rooms { Room }
+import ./rooms { Room, decor_for }
 import ./things { max_charge }
 
 pub const max_name_length = 24
@@ -17,9 +17,10 @@ pub type Goal = Int where 1 <= it <= max_charge
 
 pub fn name_from(typed: Str) -> Name? { Name.of(unicode.trim(typed)) }
 
+// Its names are private, since they're as they were saved. `room` has them as they're shown.
 pub type Design {
-  pub readonly name: Name,
-  pub readonly guest: Name,
+  name: Name,
+  guest: Name,
   pub readonly goal: Goal,
   pub readonly plan: Plan,
   pub readonly solution: List<Placement> = [],
@@ -56,6 +57,7 @@ pub fn Design.new() -> Design {
   Design { name: "My room", guest: "Alex", goal: 2, plan: Plan() }
 }
 
+// This is for the sixteen rooms. A copy of a Design is its `as_draft`, which keeps its saved names.
 pub fn copy_of(room: Room) -> Design {
   claim result.is_draft()
 
@@ -64,20 +66,45 @@ pub fn copy_of(room: Room) -> Design {
 
 pub fn Design.is_draft(self) -> Bool { @solution.is_empty() }
 
-pub fn Design.as_draft(self) -> Design { Design { ..self, solution: [] } }
+pub fn Design.as_draft(self) -> Design {
+  claim result.is_draft()
+
+  Design { ..self, solution: [] }
+}
+
+pub spec fn Design.has_names_of(self, other: Design) -> Bool {
+  @name == other.name and @guest == other.guest
+}
+
+// Names used to be saved with any spaces at their ends. Those stay, since a room's link, its decor
+// and a friend's result go by them, but a player never sees them.
+fn shown(saved: Name) -> Name { name_from(saved) else panic("a name is never all spaces") }
+
+pub fn Design.as_shown(self) -> Design {
+  Design { ..self, name: shown(@name), guest: shown(@guest) }
+}
 
 pub fn Design.room(self) -> Room {
-  claim result.name == @name and result.guest == @guest and result.goal == @goal
-  claim result.floor == @plan.floor() and result.solution == @solution
+  claim result.name == unicode.trim(@name) and result.guest == unicode.trim(@guest)
+  claim result.floor == @plan.floor() and result.goal == @goal and result.solution == @solution
   claim result.is_draft() or wins(result.start(), result.solution)
 
+  (name, guest) = (shown(@name), shown(@guest))
   tip = if @is_draft() {
     "Win it in {max_par} placements or fewer to finish it. Then you can send it."
   } else {
-    "Make {unicode.trim(@guest)}'s hair stand up!"
+    "Make {guest}'s hair stand up!"
   }
 
-  Room { name: @name, guest: @guest, goal: @goal, tip, floor: @plan.floor(), solution: @solution }
+  Room {
+    name,
+    guest,
+    decor: decor_for(@guest),
+    goal: @goal,
+    tip,
+    floor: @plan.floor(),
+    solution: @solution,
+  }
 }
 
 pub type Need = guest | rug | guest_and_rug

@@ -1,7 +1,6 @@
 // A room that came from a friend, with the best result that it has had here.
 import codec
 import json { Json }
-import unicode
 import ./design { Design }
 import ./game { Game }
 import ./progress { stars_for }
@@ -34,8 +33,7 @@ pub fn key_of(made: Design) -> Text { codec.base64_url(json.encode(identity_of(m
 
 // So opening or winning one can't touch a different one, even with the same name.
 pub proof fn keys_tell_rooms_apart(a: Design, b: Design) {
-  spec is_same = a.name == b.name
-    and a.guest == b.guest
+  spec is_same = a.has_names_of(b)
     and a.plan == b.plan
     and a.goal == b.goal
     and a.solution.size == b.solution.size
@@ -46,8 +44,7 @@ pub proof fn keys_tell_rooms_apart(a: Design, b: Design) {
     and (key_of(a) == key_of(b)) == is_same
 }
 
-// Where a room belongs among those that are here. An older one's names, and so its key, may have
-// spaces at their ends, but it's the same room to a player.
+// Where a room belongs among those that are here. Two with different keys may read the same.
 pub fn id_for(made: Design, gifts: Map<Text, Gift>) -> Text {
   // A link that has been opened before finds its own result.
   claim if gifts.has(key_of(made)) { result == key_of(made) }
@@ -67,11 +64,7 @@ pub fn id_for(made: Design, gifts: Map<Text, Gift>) -> Text {
 }
 
 fn reads_the_same(a: Design, b: Design) -> Bool {
-  unicode.trim(a.name) == unicode.trim(b.name)
-    and unicode.trim(a.guest) == unicode.trim(b.guest)
-    and a.plan == b.plan
-    and a.goal == b.goal
-    and a.solution.size == b.solution.size
+  identity_of(a.as_shown()) == identity_of(b.as_shown())
 }
 
 fn read_key(id: Str) -> Identity? {

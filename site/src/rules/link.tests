@@ -39,12 +39,13 @@ test "an old link's names read without the spaces at their ends, and it looks an
   text = first_spark_json
     .replace(`"Sam"`, json.encode(written))
     .replace(`"First Spark"`, json.encode(written))
-  room = (from_fragment(fragment_holding(text)) else panic("it can't be read")).room()
-  expect room.shown_name() == name and room.shown_guest() == name
+  made = from_fragment(fragment_holding(text)) else panic("it can't be read")
+  room = made.room()
+  expect room.name == name and room.guest == name
   expect room.tip == "Make {name}'s hair stand up!"
   expect room.floor == first_spark().room().floor and room.solution == [placement("B3", -12)]
-  for shown in [room, copy_of(room).room()] {
-    expect shown.decor() == written.bytes.sum(byte => Int(byte))
+  for shown in [room, made.as_draft().room()] {
+    expect shown.decor == written.bytes.sum(byte => Int(byte))
   }
 }
 

@@ -1,15 +1,16 @@
 // The rooms of the party, in the order that they're played. floor.stet explains the plans.
-import unicode
 import ./floor { Floor, read_plan }
 import ./game { Game, Placement }
 import ./grid { Square }
 import ./things { Charge }
 
 // The guest's hair stands up at `goal` units of charge. In the sixteen rooms, `solution` is one of
-// the shortest. In one that a player made, it's their best win, and a draft has none.
+// the shortest. In one that a player made, it's their best win, and a draft has none. `decor`
+// chooses the wallpaper and the guest's looks.
 pub data Room {
   name: Text,
   guest: Text,
+  decor: Int,
   goal: Int,
   tip: Text,
   floor: Floor,
@@ -19,15 +20,10 @@ pub data Room {
 pub fn Room.par(self) -> Int { @solution.size }
 pub fn Room.is_draft(self) -> Bool { @solution.is_empty() }
 
-// An older room's names may have spaces at their ends. Those are kept, since its link, its looks
-// and a friend's result go by them, so these are the names to show.
-pub fn Room.shown_name(self) -> Text { unicode.trim(@name) }
-pub fn Room.shown_guest(self) -> Text { unicode.trim(@guest) }
-
-// Chooses the wallpaper and the guest's looks. It goes by their name, so a copy or a link has the
+// The decor of a room that a player made goes by its guest's name, so a copy or a link has the
 // same.
-pub fn Room.decor(self) -> Int {
-  all.find_where(other => other.guest == @guest) else @guest.bytes.sum(byte => Int(byte))
+pub fn decor_for(guest: Str) -> Int {
+  all.first_where(room => room.guest == guest)?.decor else guest.bytes.sum(byte => Int(byte))
 }
 
 pub fn Room.start(self) -> Game {
@@ -44,6 +40,7 @@ pub const all: List<Room> = [
   Room {
     name: "First Spark",
     guest: "Mia",
+    decor: 0,
     goal: 2,
     tip: "Make Mia's hair stand up! A charged balloon pulls the paper in, shares its charge, and flings it away.",
     floor: read_plan("""
@@ -59,6 +56,7 @@ pub const all: List<Room> = [
   Room {
     name: "The Long Ribbon",
     guest: "Theo",
+    decor: 1,
     goal: 2,
     tip: "A ribbon feels a charge anywhere along its length, and hands it on from any part.",
     floor: read_plan("""
@@ -74,6 +72,7 @@ pub const all: List<Room> = [
   Room {
     name: "Over the Cake",
     guest: "Priya",
+    decor: 2,
     goal: 3,
     tip: "Like charges repel, and a balloon floats right over the furniture.",
     floor: read_plan("""
@@ -89,6 +88,7 @@ pub const all: List<Room> = [
   Room {
     name: "Opposites",
     guest: "Kofi",
+    decor: 3,
     goal: 3,
     tip: "Opposite charges attract. Brushing past someone counts as touching them.",
     floor: read_plan("""
@@ -104,6 +104,7 @@ pub const all: List<Room> = [
   Room {
     name: "Round the Corner",
     guest: "Elsie",
+    decor: 4,
     goal: 2,
     tip: "Things keep their charge when you pick the balloon up. Rub it again, and try another rug.",
     floor: read_plan("""
@@ -119,6 +120,7 @@ pub const all: List<Room> = [
   Room {
     name: "Mind the Radiator",
     guest: "Jun",
+    decor: 5,
     goal: 2,
     tip: "The radiator drains whatever touches it. A gentler rub won't push things as far.",
     floor: read_plan("""
@@ -134,6 +136,7 @@ pub const all: List<Room> = [
   Room {
     name: "Second Helpings",
     guest: "Amara",
+    decor: 6,
     goal: 4,
     tip: "A guest keeps the charge that they're given, so a second scrap can top them up.",
     floor: read_plan("""
@@ -149,6 +152,7 @@ pub const all: List<Room> = [
   Room {
     name: "Enter the Cat",
     guest: "Grandpa",
+    decor: 7,
     goal: 3,
     tip: "The cat won't move for anyone. Once it's charged, though, it pushes like anything else.",
     floor: read_plan("""
@@ -164,6 +168,7 @@ pub const all: List<Room> = [
   Room {
     name: "Pass the Parcel",
     guest: "Lena",
+    decor: 8,
     goal: 2,
     tip: "Everything that's charged pushes and pulls. One good placement can set the whole room off.",
     floor: read_plan("""
@@ -179,6 +184,7 @@ pub const all: List<Room> = [
   Room {
     name: "Gone Fishing",
     guest: "Mateo",
+    decor: 9,
     goal: 3,
     tip: "That scrap isn't in line with the rug. Something else will have to hook it.",
     floor: read_plan("""
@@ -194,6 +200,7 @@ pub const all: List<Room> = [
   Room {
     name: "A Little Nudge",
     guest: "Noor",
+    decor: 10,
     goal: 4,
     tip: "The big charge is in the right column already. It only needs a shove from behind.",
     floor: read_plan("""
@@ -209,6 +216,7 @@ pub const all: List<Room> = [
   Room {
     name: "Behind the Sofa",
     guest: "Felix",
+    decor: 11,
     goal: 3,
     tip: "Park one charge where it will be useful later, and bring a second to meet it.",
     floor: read_plan("""
@@ -224,6 +232,7 @@ pub const all: List<Room> = [
   Room {
     name: "Yo-Yo",
     guest: "Zuri",
+    decor: 12,
     goal: 3,
     tip: "To make a scrap stay close, take nearly all of its charge away again.",
     floor: read_plan("""
@@ -239,6 +248,7 @@ pub const all: List<Room> = [
   Room {
     name: "Limbo",
     guest: "Arlo",
+    decor: 13,
     goal: 3,
     tip: "The ribbon has to come down to be charged, and then go back up.",
     floor: read_plan("""
@@ -254,6 +264,7 @@ pub const all: List<Room> = [
   Room {
     name: "Three Cheers",
     guest: "Ines",
+    decor: 14,
     goal: 5,
     tip: "Five units is a lot of static. Each delivery has to be richer than the guest already is.",
     floor: read_plan("""
@@ -269,6 +280,7 @@ pub const all: List<Room> = [
   Room {
     name: "Many Happy Returns",
     guest: "Grandma",
+    decor: 15,
     goal: 4,
     tip: "It's her birthday, and she has seen every trick. Use them all.",
     floor: read_plan("""

@@ -77,6 +77,8 @@ test "in the last room, a balloon that clings to the ribbon's side doesn't hold 
   expect game.things[2].area == Area { x: 1, y: 2, width: 3 }
 }
 
-test "each room has the decor of its place in the party" {
-  for index, room in all { expect room.decor() == index }
+test "each room has the decor of its place in the party, and so does a copy of it" {
+  for index, room in all {
+    expect room.decor == index and decor_for(room.guest) == index
+  }
 }

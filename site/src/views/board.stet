@@ -49,9 +49,9 @@ pub fn current_sprites() -> List<Sprite> {
 
 fn draw(pen: Pen, time: F64) {
   source = if play.is_celebrating { none } else { @inspected }
-  draw_setting(pen, play.room.floor, play.decor, time, source: source)
+  draw_setting(pen, play.room.floor, play.room.decor, time, source: source)
   if play.notice is some(:hint(:place(move))) { draw_hint(pen, move.square, move.charge, time) }
-  draw_sprites(pen, current_sprites(), play.decor, play.room.goal, time)
+  draw_sprites(pen, current_sprites(), play.room.decor, play.room.goal, time)
   if @planned is some(things) { draw_plan(pen, things, time) }
   if play.playing is some(replay) and replay.is_spark() {
     draw_sparks(pen, replay.from(), replay.to(), replay.progress)
@@ -64,7 +64,7 @@ fn draw(pen: Pen, time: F64) {
 fn draw_plan(pen: Pen, things: [Thing], time: F64) {
   balloon = sprites_at_rest(things[things.size - 1..])
   pen.global_alpha = 0.7
-  draw_sprites(pen, balloon, play.decor, play.room.goal, time)
+  draw_sprites(pen, balloon, play.room.decor, play.room.goal, time)
   pen.global_alpha = 1.0
   shared = share(things)
   draw_arrows(pen, shared, slide(shared, play.room.floor.furniture), time)

@@ -19,7 +19,7 @@ fn draw_portrait(pen: Pen, time: F64) {
     pen,
     portrait_size / 2.0,
     78.0,
-    () => draw_guest(pen, play.decor, sprite.hair_raised(play.room.goal), time),
+    () => draw_guest(pen, play.room.decor, sprite.hair_raised(play.room.goal), time),
   )
 }
 
@@ -35,7 +35,7 @@ pub view Goal() {
           :friend(_) => "From a friend"
         }
       </p>
-      <h2>{room.shown_name()}</h2>
+      <h2>{room.name}</h2>
     </hgroup>
     <canvas
       id="portrait"
@@ -44,7 +44,7 @@ pub view Goal() {
     ></canvas>
     <dl class="score">
       <div>
-        <dt>"{room.shown_guest()}'s charge"</dt>
+        <dt>"{room.guest}'s charge"</dt>
         <dd>"{play.guest_charge.abs()} "<small>"goal {room.goal}"</small></dd>
       </div>
       <div>

@@ -34,7 +34,7 @@ fn draw(pen: Pen, time: F64) {
     if @pointed is some(to) and to != from {
       var rest = copy made.plan
       rest.remove(piece)
-      draw_preview(pen, rest, carried(piece, from, to), to, shown.decor(), time)
+      draw_preview(pen, rest, carried(piece, from, to), to, shown.decor, time)
     }
 
     return
@@ -46,7 +46,7 @@ fn draw(pen: Pen, time: F64) {
     :move => if under is some(piece) { draw_frame(pen, piece.area(), held_color) }
     :remove => if under is some(piece) { draw_frame(pen, piece.area(), refused_color) }
     :add(shape) => if under is none {
-      draw_preview(pen, made.plan, editor.new_piece(shape, square), square, shown.decor(), time)
+      draw_preview(pen, made.plan, editor.new_piece(shape, square), square, shown.decor, time)
     }
   }
 }

@@ -39,8 +39,8 @@ pub view RoomList(on.close) {
     on.close()
   }
 
-  fn choose(visit: Visit, room: Room) {
-    if @is_copying { return make(copy_of(room)) }
+  fn choose(visit: Visit, room: Room, made: Design? = none) {
+    if @is_copying { return make(made?.as_draft() else copy_of(room)) }
     match visit {
       :editing(id) => editor.open(id)
       else => if visit != play.visit { play.begin(visit, room) }
@@ -110,9 +110,9 @@ pub view RoomList(on.close) {
               <li>
                 <Card
                   room={room}
-                  title={room.shown_name()}
+                  title={room.name}
                   is_current={play.is_visiting(id)}
-                  on.choose={choose(:editing(id), room)}
+                  on.choose={choose(:editing(id), room, made: made)}
                 >
                   <span class="par">{words.par_or_draft(room)}</span>
                 </Card>
@@ -132,9 +132,9 @@ pub view RoomList(on.close) {
               <li>
                 <Card
                   room={room}
-                  title={room.shown_name()}
+                  title={room.name}
                   is_current={play.is_visiting(id)}
-                  on.choose={choose(:friend(id), room)}
+                  on.choose={choose(:friend(id), room, made: gift.made)}
                 >
                   <span class="par">{words.par_or_draft(room)}</span>
                   <Stars count={gift.stars()}/>
@@ -157,7 +157,7 @@ view Card(room: Room, title: Str, is_current: Bool, children: view(), on.choose)
   >
     // Another tab may change the room while it's listed.
     <canvas
-      key={(copy room.floor, room.decor())}
+      key={(copy room.floor, room.decor)}
       aria-hidden="true"
       on.mount={await draw_thumbnail(element, room)}
     ></canvas>
@@ -167,7 +167,7 @@ view Card(room: Room, title: Str, is_current: Bool, children: view(), on.choose)
 }
 
 view CardButtons(id: Str, made: Design) {
-  name = made.room().shown_name()
+  name = made.room().name
 
   <div class="buttons">
     <CopyLink made={made}/>

@@ -13,7 +13,7 @@ action copy_link(made: Design) {
   restart if running
 
   address = "{window.origin}{window.location.pathname}#{to_fragment(made)}"
-  @sent = Sent { room_name: made.room().shown_name(), link: address }
+  @sent = Sent { room_name: made.room().name, link: address }
   is_copied = await Clipboard.write(address)
   if edit @sent is some(shown) { shown.is_copied = is_copied }
 }

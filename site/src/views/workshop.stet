@@ -21,7 +21,7 @@ pub view Workshop(made: Design) {
       <p id="status" role="status">{editor.status}</p>
     </div>
     <div class="controls">
-      <Palette decor={made.room().decor()}/>
+      <Palette decor={made.room().decor}/>
       <div class="buttons">
         <button disabled={not editor.can_undo} on.click={editor.take_back()}>
           <Icon name={icons.undo_2}/>"Undo"
@@ -40,9 +40,9 @@ view Details(made: Design) {
   room = made.room()
 
   <section class="details panel">
-    <NameField label="Room's name" name={room.shown_name()} is_guest={false}/>
+    <NameField label="Room's name" name={room.name} is_guest={false}/>
     <p class="standing" class.finished={not made.is_draft()}>{par_or_draft(room)}</p>
-    <NameField label="Guest's name" name={room.shown_guest()} is_guest={true}/>
+    <NameField label="Guest's name" name={room.guest} is_guest={true}/>
     <label>
       "Goal"
       <select value={made.goal} on.change={editor.apply(:set_goal(value))}>
