@@ -3,7 +3,7 @@ import browser
 import ../art/brush { Pen }
 import ../art/effects { draw_confetti, draw_sparks }
 import ../art/guides { draw_arrows, draw_hint }
-import ../art/layout { Point, corner_of, square_size, square_under }
+import ../art/layout
 import ../art/scene { draw_setting }
 import ../art/sprites { Sprite, draw_sprites, sprites_at_rest, sprites_between }
 import ../play
@@ -13,6 +13,7 @@ import ../rules/sharing { share }
 import ../rules/things { Thing }
 import ../words
 import ./animation { animate }
+import ./spot { Spot, square_at_pixel }
 
 // The pointer or the keyboard's focus picks out a square, and a key picks out one of `play.shown`.
 type Target = square(Square) | thing(index: Int)
@@ -73,13 +74,6 @@ fn draw_plan(pen: Pen, things: [Thing], time: F64) {
 // The event may be another element's, as it is when the balloon is dragged here from the cloths.
 pub fn square_of(event: PointerEvent) -> Square? { square_at_pixel(event.client_x, event.client_y) }
 
-// These are measured from the top left corner of the window.
-pub fn square_at_pixel(x: F64, y: F64) -> Square? {
-  bounds = document.element("canvas#room").get_bounding_client_rect()
-  offset = Point { x: x - bounds.x, y: y - bounds.y }
-  square_under(offset * (layout.width / bounds.width))
-}
-
 pub fn aim(event: PointerEvent) {
   @target = square_of(event).map(square => Target.square(square))
 }
@@ -139,17 +133,4 @@ pub view Board() {
       />
     }
   </div>
-}
-
-// A button that lies over a square of the picture.
-pub view Spot(square: Square, ...button) {
-  corner = corner_of(square.area())
-
-  <button
-    class="spot"
-    style.left="{100.0 * corner.x / layout.width}%"
-    style.top="{100.0 * corner.y / layout.height}%"
-    style.width="{100.0 * square_size / layout.width}%"
-    ...
-  ></button>
 }

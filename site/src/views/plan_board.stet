@@ -12,7 +12,7 @@ import ../rules/grid { Square, columns, rows, square_at }
 import ../rules/pieces { Piece }
 import ../rules/plan { Plan, carried }
 import ./animation { animate }
-import ./board { Spot, square_at_pixel }
+import ./spot { Spot, square_at_pixel }
 
 const allowed_color = "#1d9a6c"
 const held_color = "#e69500"
