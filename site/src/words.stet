@@ -34,8 +34,8 @@ pub fn describe(thing: Thing) -> Text {
 }
 
 pub fn describe_room(things: [Thing], furniture: [Furniture]) -> Text {
-  pieces = furniture.map(piece => "{piece.style.label} on {area_name(piece.area)}")
-  (things.map(describe) + pieces).join("; ")
+  furnishings = furniture.map(it => "{it.style.label} on {area_name(it.area)}")
+  (things.map(describe) + furnishings).join("; ")
 }
 
 pub fn status(room: Room, game: Game, notice: Notice?, looked_at: Thing?) -> Text {

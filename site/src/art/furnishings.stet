@@ -4,12 +4,12 @@ import ../rules/furniture { Furniture }
 import ./brush { Pen, at, box, dot, gold, outline, oval, paper, party_color, shadow, shape, stroke }
 import ./layout { corner_of, size_of }
 
-pub fn draw_furniture(pen: Pen, piece: Furniture, time: F64) {
-  corner = corner_of(piece.area)
-  at(pen, corner.x, corner.y, () => match piece.style {
+pub fn draw_furniture(pen: Pen, furniture: Furniture, time: F64) {
+  corner = corner_of(furniture.area)
+  at(pen, corner.x, corner.y, () => match furniture.style {
     :party_table => draw_table(pen, time)
-    :sofa => draw_sofa(pen, piece.area.width, size_of(piece.area).x)
-    :present => draw_present(pen, party_color(piece.area.x + piece.area.y))
+    :sofa => draw_sofa(pen, furniture.area.width, size_of(furniture.area).x)
+    :present => draw_present(pen, party_color(furniture.area.x + furniture.area.y))
   })
 }
 

@@ -15,7 +15,7 @@ pub fn draw_setting(pen: Pen, floor: Floor, decor: Int, time: F64, source: Thing
   for rug in floor.rugs { draw_rug(pen, rug) }
   if source is some(thing) { draw_reach(pen, thing, floor) }
   for square in floor.rug_squares() { draw_ring(pen, square) }
-  for piece in floor.furniture { draw_furniture(pen, piece, time) }
+  for furniture in floor.furniture { draw_furniture(pen, furniture, time) }
 }
 
 // Draws a room as it is before anything has been played.

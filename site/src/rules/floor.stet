@@ -1,4 +1,4 @@
-// What's on the floor of a room at the start, and how to read that from a plan.
+// What's on the floor of a room at the start, and how to read that from a sketch.
 import ./furniture { Furniture, Style }
 import ./grid { Area, Square, columns, rows }
 import ./things { Charge, Kind, Thing }
@@ -19,7 +19,7 @@ pub fn Floor.rug_squares(self) -> List<Square> {
   squares.filter(square => @has_rug_at(square))
 }
 
-type Meaning = bare | rug | thing(Kind) | piece(Style)
+type Meaning = bare | rug | thing(Kind) | furniture(Style)
 
 table meaning_of(mark: Str) -> Meaning? {
   "."  => :bare
@@ -29,21 +29,22 @@ table meaning_of(mark: Str) -> Meaning? {
   "G"  => :thing(:guest)
   "C"  => :thing(:cat)
   "R"  => :thing(:radiator)
-  "T"  => :piece(:party_table)
-  "S"  => :piece(:sofa)
-  "P"  => :piece(:present)
+  "T"  => :furniture(:party_table)
+  "S"  => :furniture(:sofa)
+  "P"  => :furniture(:present)
   else => none
 }
 
-// A plan has a mark for each square. A rectangle of the same mark is one thing, and a number is a
-// stray balloon with that charge. Plans are part of the program, so a mistake in one panics.
-pub fn read_plan(plan: Str) -> Floor {
-  marks = plan.lines().map(line => line.words().list())
+// A sketch is a floor written as text, with a mark for each square. A rectangle of the same mark is
+// one thing, and a number is a stray balloon with that charge. Sketches are part of the program, so
+// a mistake in one panics.
+pub fn read_sketch(sketch: Str) -> Floor {
+  marks = sketch.lines().map(line => line.words().list())
   if marks.size != rows or marks.any(row => row.size != columns) {
-    panic("a plan is the wrong size")
+    panic("a sketch is the wrong size")
   }
 
-  if has_inside_corner(marks) { panic("a plan has a shape that isn't a rectangle") }
+  if has_inside_corner(marks) { panic("a sketch has a shape that isn't a rectangle") }
 
   var floor = Floor {}
   for y, row in marks {
@@ -76,9 +77,9 @@ fn Floor.add(edit self, mark: Str, area: Area) {
     some(:bare) => return
     some(:rug) => @rugs.push(area)
     some(:thing(kind)) => @things.push(Thing { kind, area })
-    some(:piece(style)) => @furniture.push(Furniture { style, area })
+    some(:furniture(style)) => @furniture.push(Furniture { style, area })
     none => {
-      charge = mark.to_int() else panic("a plan has an unknown mark")
+      charge = mark.to_int() else panic("a sketch has an unknown mark")
       @things.push(Thing { kind: :balloon, area, charge })
     }
   }

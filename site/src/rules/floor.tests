@@ -1,8 +1,8 @@
 import sim
 import tasks
 
-test "a plan is read into things, furniture and rugs" {
-  floor = read_plan("""
+test "a sketch is read into things, furniture and rugs" {
+  floor = read_sketch("""
     ~ ~ . . . R R . .
     ~ ~ . r . . . . .
     . . . r . . -4 . G
@@ -22,19 +22,19 @@ test "a plan is read into things, furniture and rugs" {
   ]
 }
 
-// Reads a plan that's bare but for these marks at its top left. It's none if that panics.
+// Reads a sketch that's bare but for these marks at its top left. It's none if that panics.
 fn read_corner(corner: [List<Text>]) -> Floor? {
-  plan = List
+  sketch = List
     .filled_by(rows, y => List.filled_by(columns, x => mark_at(corner, x, y)).join(" "))
     .join("\n")
-  tasks.isolated(() => read_plan(plan)) catch _ { return none }
+  tasks.isolated(() => read_sketch(sketch)) catch _ { return none }
 }
 
 fn mark_at(corner: [List<Text>], x: Int, y: Int) -> Text {
   if y < corner.size and x < corner[y].size { corner[y][x] } else { "." }
 }
 
-test "a plan with an L-shaped rug is refused" {
+test "a sketch with an L-shaped rug is refused" {
   sim.allow_panics(1)
   expect read_corner([["~", "~"], ["~", "."]]) is none
   expect read_corner([["~", "~"], ["~", "~"]]) is not none

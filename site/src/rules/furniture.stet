@@ -12,8 +12,8 @@ pub data Furniture { style: Style, area: Area }
 
 // Whether the furniture leaves room for this kind of thing to be there.
 pub fn has_room_for(kind: Kind, area: Area, furniture: [Furniture]) -> Bool {
-  spec is_on_furniture = any piece in furniture { area.overlaps(piece.area) }
+  spec is_on_furniture = any item in furniture { area.overlaps(item.area) }
   claim result == (kind is :balloon | :own_balloon or not is_on_furniture)
 
-  kind.floats or furniture.all(piece => not piece.area.overlaps(area))
+  kind.floats or furniture.all(item => not item.area.overlaps(area))
 }

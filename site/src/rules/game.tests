@@ -1,6 +1,6 @@
-import ./floor { read_plan }
+import ./floor { read_sketch }
 
-const parlor = read_plan("""
+const parlor = read_sketch("""
   ~ . . s . . . . G
   ~ . . . . . . . .
   ~ . . s . . R . .

@@ -1,5 +1,5 @@
-// The rooms of the party, in the order that they're played. floor.stet explains the plans.
-import ./floor { Floor, read_plan }
+// The rooms of the party, in the order that they're played. floor.stet explains the sketches.
+import ./floor { Floor, read_sketch }
 import ./game { Game, Placement }
 import ./grid { Square }
 import ./things { Charge }
@@ -43,7 +43,7 @@ pub const all: List<Room> = [
     decor: 0,
     goal: 2,
     tip: "Make Mia's hair stand up! A charged balloon pulls the paper in, shares its charge, and flings it away.",
-    floor: read_plan("""
+    floor: read_sketch("""
       .  .  .  .  .  .  .  .  .
       .  ~  .  .  .  .  .  .  .
       .  ~  .  .  s  .  .  G  .
@@ -59,7 +59,7 @@ pub const all: List<Room> = [
     decor: 1,
     goal: 2,
     tip: "A ribbon feels a charge anywhere along its length, and hands it on from any part.",
-    floor: read_plan("""
+    floor: read_sketch("""
       .  .  .  .  .  S  S  S  .
       ~  .  .  .  .  .  .  .  .
       ~  .  .  r  .  .  .  .  .
@@ -75,7 +75,7 @@ pub const all: List<Room> = [
     decor: 2,
     goal: 3,
     tip: "Like charges repel, and a balloon floats right over the furniture.",
-    floor: read_plan("""
+    floor: read_sketch("""
       .  .  .  .  .  .  .  .  P
       ~  .  .  .  .  .  .  .  .
       ~  .  .  +6 T  T  .  .  G
@@ -91,7 +91,7 @@ pub const all: List<Room> = [
     decor: 3,
     goal: 3,
     tip: "Opposite charges attract. Brushing past someone counts as touching them.",
-    floor: read_plan("""
+    floor: read_sketch("""
       .  .  S  S  S  .  .  .  .
       .  .  .  .  .  .  .  .  .
       ~  .  .  .  .  .  G  .  .
@@ -107,7 +107,7 @@ pub const all: List<Room> = [
     decor: 4,
     goal: 2,
     tip: "Things keep their charge when you pick the balloon up. Rub it again, and try another rug.",
-    floor: read_plan("""
+    floor: read_sketch("""
       .  S  S  S  .  .  .  G  .
       .  .  .  .  .  .  .  .  .
       .  .  .  .  P  .  .  .  .
@@ -123,7 +123,7 @@ pub const all: List<Room> = [
     decor: 5,
     goal: 2,
     tip: "The radiator drains whatever touches it. A gentler rub won't push things as far.",
-    floor: read_plan("""
+    floor: read_sketch("""
       .  .  .  .  ~  ~  ~  R  R
       ~  .  s  .  .  .  .  .  .
       ~  .  .  .  .  .  .  .  .
@@ -139,7 +139,7 @@ pub const all: List<Room> = [
     decor: 6,
     goal: 4,
     tip: "A guest keeps the charge that they're given, so a second scrap can top them up.",
-    floor: read_plan("""
+    floor: read_sketch("""
       .  .  .  P  .  .  .  .  .
       .  .  .  .  .  .  .  .  .
       .  ~  .  .  .  .  .  .  .
@@ -155,7 +155,7 @@ pub const all: List<Room> = [
     decor: 7,
     goal: 3,
     tip: "The cat won't move for anyone. Once it's charged, though, it pushes like anything else.",
-    floor: read_plan("""
+    floor: read_sketch("""
       .  .  .  .  S  S  S  .  .
       ~  .  .  .  .  .  .  .  G
       ~  .  .  .  .  .  .  .  .
@@ -171,7 +171,7 @@ pub const all: List<Room> = [
     decor: 8,
     goal: 2,
     tip: "Everything that's charged pushes and pulls. One good placement can set the whole room off.",
-    floor: read_plan("""
+    floor: read_sketch("""
       ~  ~  ~  .  .  .  .  r  .
       .  .  .  .  .  .  .  r  .
       .  .  .  +8 .  .  .  .  .
@@ -187,7 +187,7 @@ pub const all: List<Room> = [
     decor: 9,
     goal: 3,
     tip: "That scrap isn't in line with the rug. Something else will have to hook it.",
-    floor: read_plan("""
+    floor: read_sketch("""
       T  T  .  .  .  .  .  .  .
       T  T  .  .  .  .  r  .  .
       .  ~  .  .  .  .  r  .  .
@@ -203,7 +203,7 @@ pub const all: List<Room> = [
     decor: 10,
     goal: 4,
     tip: "The big charge is in the right column already. It only needs a shove from behind.",
-    floor: read_plan("""
+    floor: read_sketch("""
       ~  ~  .  .  .  +2 .  .  .
       ~  ~  .  T  T  .  S  S  S
       ~  ~  .  T  T  .  +8 .  .
@@ -219,7 +219,7 @@ pub const all: List<Room> = [
     decor: 11,
     goal: 3,
     tip: "Park one charge where it will be useful later, and bring a second to meet it.",
-    floor: read_plan("""
+    floor: read_sketch("""
       .  .  .  .  R  R  .  ~  ~
       .  .  .  s  .  .  .  ~  ~
       .  G  .  .  .  .  .  ~  ~
@@ -235,7 +235,7 @@ pub const all: List<Room> = [
     decor: 12,
     goal: 3,
     tip: "To make a scrap stay close, take nearly all of its charge away again.",
-    floor: read_plan("""
+    floor: read_sketch("""
       .  .  s  .  .  T  T  .  .
       .  .  .  .  .  T  T  .  .
       P  .  .  .  .  .  .  .  .
@@ -251,7 +251,7 @@ pub const all: List<Room> = [
     decor: 13,
     goal: 3,
     tip: "The ribbon has to come down to be charged, and then go back up.",
-    floor: read_plan("""
+    floor: read_sketch("""
       .  .  .  .  G  .  .  .  .
       .  r  r  r  .  .  .  .  .
       ~  .  .  .  .  T  T  .  .
@@ -267,7 +267,7 @@ pub const all: List<Room> = [
     decor: 14,
     goal: 5,
     tip: "Five units is a lot of static. Each delivery has to be richer than the guest already is.",
-    floor: read_plan("""
+    floor: read_sketch("""
       .  .  T  T  .  .  s  .  .
       .  .  T  T  .  .  .  .  .
       .  .  .  .  .  .  .  ~  .
@@ -283,7 +283,7 @@ pub const all: List<Room> = [
     decor: 15,
     goal: 4,
     tip: "It's her birthday, and she has seen every trick. Use them all.",
-    floor: read_plan("""
+    floor: read_sketch("""
       .  C  .  .  R  R  .  .  .
       .  .  .  .  .  .  .  .  .
       r  r  r  .  .  s  .  .  ~

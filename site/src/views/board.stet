@@ -23,14 +23,14 @@ var target: Target? = none
 live pointed: Square? = if @target is some(:square(square)) { square } else { none }
 
 // The position that there would be if the balloon were set down on that square.
-live planned = plan(@pointed)
+live preview = preview_at(@pointed)
 
 // The reach that's shown is that of the thing that's pointed at, or else of the one that was
 // tapped, or else of the player's balloon.
 live inspected =
   thing_at(@target) else play.looked_at else play.shown.first_where(it => it.kind == :own_balloon)
 
-fn plan(choice: Square?) -> List<Thing>? {
+fn preview_at(choice: Square?) -> List<Thing>? {
   square = try choice
   if play.playing is not none or not play.attempt.can_place_at(square) { return none }
   play.attempt.with_balloon_at(square)
@@ -38,7 +38,7 @@ fn plan(choice: Square?) -> List<Thing>? {
 
 fn thing_at(choice: Target?) -> Thing? {
   match try choice {
-    :square(square) => (@planned else play.shown).first_where(it => it.area.overlaps(square.area()))
+    :square(square) => (@preview else play.shown).first_where(it => it.area.overlaps(square.area()))
     :thing(index) => play.shown.get(index)
   }
 }
@@ -53,7 +53,7 @@ fn draw(pen: Pen, time: F64) {
   draw_setting(pen, play.room.floor, play.room.decor, time, source: source)
   if play.notice is some(:hint(:place(move))) { draw_hint(pen, move.square, move.charge, time) }
   draw_sprites(pen, current_sprites(), play.room.decor, play.room.goal, time)
-  if @planned is some(things) { draw_plan(pen, things, time) }
+  if @preview is some(things) { draw_preview(pen, things, time) }
   if play.playing is some(replay) and replay.is_spark() {
     draw_sparks(pen, replay.from(), replay.to(), replay.progress)
   }
@@ -62,7 +62,7 @@ fn draw(pen: Pen, time: F64) {
 }
 
 // Only the first movement is given away, which leaves the rest for the player to work out.
-fn draw_plan(pen: Pen, things: [Thing], time: F64) {
+fn draw_preview(pen: Pen, things: [Thing], time: F64) {
   balloon = sprites_at_rest(things[things.size - 1..])
   pen.global_alpha = 0.7
   draw_sprites(pen, balloon, play.room.decor, play.room.goal, time)

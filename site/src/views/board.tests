@@ -193,7 +193,7 @@ test "a tapped thing's reach is marked on just the open squares that feel it, ru
   number = each(4, 15)
   floor = rooms.all[number - 1].floor
   source = floor.things.first_where(thing => thing.charge != 0) else panic("nothing is charged")
-  covered = floor.things.map(thing => thing.area) + floor.furniture.map(piece => piece.area)
+  covered = floor.things.map(thing => thing.area) + floor.furniture.map(it => it.area)
   open = all_squares.filter(square => not covered.any(area => area.overlaps(square.area())))
   felt = open.filter(square => {
     (across, down) = ((square.x - source.area.x).abs(), (square.y - source.area.y).abs())
