@@ -15,9 +15,10 @@ pub view Stars(count: Int) {
   </span>
 }
 
+const cheer = "Hair-raising!"
+
 live placements = play.attempt.placements.size
 live par = play.room.par()
-live feat = "You did it in {@placements.with_noun("placement", "placements")}. "
 
 pub view Victory(on.show_rooms) {
   <section class="victory panel">
@@ -29,29 +30,37 @@ pub view Victory(on.show_rooms) {
   </section>
 }
 
-view PartyWin(next: Int, on.show_rooms) {
-  <Stars count={stars_for(@placements, @par)}/>
-  <h2>
-    if next == rooms.all.size { "Happy birthday, Grandma!" } else { "Hair-raising!" }
-  </h2>
-  <p>
-    {@feat}
-    if @placements > @par { "It can be done in {@par}." } else { "That can't be beaten." }
-  </p>
+// `children` says how the win compares with the par.
+view WinCard(
+  title: Str = cheer,
+  has_stars: Bool = true,
+  next_label: Str,
+  children: view(),
+  on.next,
+) {
+  if has_stars { <Stars count={stars_for(@placements, @par)}/> }
+  <h2>{title}</h2>
+  <p>"You did it in {@placements.with_noun("placement", "placements")}. " children()</p>
   <div class="buttons">
     <button on.click={play.play_again()}>"Play again"</button>
-    if next < rooms.all.size {
-      <button class="primary" autofocus on.click={play.enter(next)}>"Next room"</button>
-    } else {
-      <button class="primary" autofocus on.click={on.show_rooms()}>"See your stars"</button>
-    }
+    <button class="primary" autofocus on.click={on.next()}>{next_label}</button>
   </div>
 }
 
+view PartyWin(next: Int, on.show_rooms) {
+  is_last = next == rooms.all.size
+
+  <WinCard
+    title={if is_last { "Happy birthday, Grandma!" } else { cheer }}
+    next_label={if is_last { "See your stars" } else { "Next room" }}
+    on.next={if is_last { on.show_rooms() } else { play.enter(next) }}
+  >
+    if @placements > @par { "It can be done in {@par}." } else { "That can't be beaten." }
+  </WinCard>
+}
+
 view MakersWin(id: Str) {
-  <h2>"Hair-raising!"</h2>
-  <p>
-    {@feat}
+  <WinCard has_stars={false} next_label="Back to building" on.next={editor.open(id)}>
     if play.tried is none {
       "Another tab has changed or deleted this room, so that doesn't count."
     } else if play.room.is_draft() {
@@ -61,20 +70,13 @@ view MakersWin(id: Str) {
     } else {
       "That's its par, and it's ready to send."
     }
-  </p>
-  <div class="buttons">
-    <button on.click={play.play_again()}>"Play again"</button>
-    <button class="primary" autofocus on.click={editor.open(id)}>"Back to building"</button>
-  </div>
+  </WinCard>
   if play.tried is some(made) { <CopyLink made={made}/> }
 }
 
 // The par is only the maker's best, so there may always be a shorter way.
 view FriendsWin(on.show_rooms) {
-  <Stars count={stars_for(@placements, @par)}/>
-  <h2>"Hair-raising!"</h2>
-  <p>
-    {@feat}
+  <WinCard next_label="More rooms" on.next={on.show_rooms()}>
     if @placements < @par {
       "You beat the maker, who took {@par}!"
     } else if @placements == @par {
@@ -82,9 +84,5 @@ view FriendsWin(on.show_rooms) {
     } else {
       "Its maker did it in {@par}."
     }
-  </p>
-  <div class="buttons">
-    <button on.click={play.play_again()}>"Play again"</button>
-    <button class="primary" autofocus on.click={on.show_rooms()}>"More rooms"</button>
-  </div>
+  </WinCard>
 }
