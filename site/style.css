@@ -147,7 +147,7 @@ canvas { display: block; width: 100%; }
 .details { grid-area: goal; display: grid; grid-template-columns: minmax(0, 1fr) 76px; align-items: end; gap: 8px 12px; }
 .party label { min-width: 0; margin: 0; gap: 2px; color: var(--lilac); font-size: 0.875rem; font-weight: 400; }
 
-.party :is(input, select, textarea) {
+.party :is(input, select) {
   width: 100%;
   min-width: 0;
   min-height: 40px;
@@ -267,6 +267,15 @@ button.danger:enabled:hover { background: #dc3440; }
 .rooms .name { font-size: 0.75rem; white-space: normal; overflow-wrap: anywhere; }
 .rooms .par { color: var(--gold); font-size: 0.875rem; }
 
+/* A phone has a smaller score and palette, whichever way up it is. */
+@media (max-width: 800px), (orientation: landscape) and (max-width: 1000px) and (max-height: 500px) {
+  .score { flex-direction: row; gap: 20px; }
+  .score dd { font-size: 1.15rem; }
+  .tools { grid-template-columns: repeat(auto-fill, minmax(52px, 1fr)); gap: 4px; }
+  .party .tool { padding: 2px; font-size: 0.65rem; }
+  .party .balloon-charge { grid-column: span 2; grid-template-columns: 1fr; gap: 0; font-size: 0.65rem; }
+}
+
 @media (max-width: 800px) {
   .party { max-width: 620px; padding: 0 10px 16px; }
   .party > header { height: 52px; }
@@ -275,17 +284,12 @@ button.danger:enabled:hover { background: #dc3440; }
   .panel { padding: 10px 12px; }
   .panel h2 { font-size: 1.1rem; }
   .goal { grid-template: "portrait name" "portrait score" "tip tip" / 84px 1fr; gap: 4px 12px; }
-  .score { flex-direction: row; gap: 20px; }
-  .score dd { font-size: 1.15rem; }
   .tip { font-size: 0.875rem; }
   #cloths { max-width: 280px; margin-inline: auto; }
   #status { margin-top: 8px; font-size: 0.9rem; }
   /* The buttons are below the message, so it always has the three lines that the longest needs. */
   .workshop #status { height: 3.9em; line-height: 1.3; overflow-y: auto; }
   .details { gap: 4px 10px; }
-  .tools { grid-template-columns: repeat(auto-fill, minmax(52px, 1fr)); gap: 4px; }
-  .party .tool { padding: 2px; font-size: 0.65rem; }
-  .party .balloon-charge { grid-column: span 2; grid-template-columns: 1fr; gap: 0; font-size: 0.65rem; }
 }
 
 /* A touch screen's larger letters would push the last tab off a narrow phone. */
@@ -319,8 +323,6 @@ button.danger:enabled:hover { background: #dc3440; }
   .goal { grid-template: "name name" "portrait score" "tip tip" / 44px 1fr; gap: 2px 12px; }
   .goal hgroup { display: flex; flex-direction: row; align-items: baseline; gap: 8px; }
   #portrait { border-radius: 8px; }
-  .score { flex-direction: row; gap: 20px; }
-  .score dd { font-size: 1.15rem; }
   .controls { gap: 6px; padding-block: 6px; }
   .controls button { font-size: 0.875rem; }
   #cloths { max-width: 72svh; margin: 0 auto 6px; }
@@ -328,9 +330,6 @@ button.danger:enabled:hover { background: #dc3440; }
   .victory .stars { font-size: 1.75rem; }
   .details { gap: 2px 6px; }
   .details label { font-size: 0.75rem; }
-  .tools { grid-template-columns: repeat(auto-fill, minmax(52px, 1fr)); gap: 4px; }
-  .party .tool { padding: 2px; font-size: 0.65rem; }
-  .party .balloon-charge { grid-column: span 2; grid-template-columns: 1fr; gap: 0; font-size: 0.65rem; }
 }
 
 /* On most of those, the names, the goal and the par fit on one line. */
