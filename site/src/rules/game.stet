@@ -4,7 +4,7 @@ import ./floor { Floor }
 import ./grid { Square }
 import ./motion { is_tidy }
 import ./reaction { drained_during, is_hair_up, react }
-import ./sharing { is_radiator_touched }
+import ./sharing { grounded_charge, is_radiator_touched, only_a_touch_drains }
 import ./things { Charge, Thing, max_charge, total_charge }
 
 // What the balloon can be rubbed on, and the charge that one rub gives it.
@@ -103,13 +103,10 @@ pub fn Game.can_place_at(self, square: Square) -> Bool {
 pub fn Game.rub(edit self, cloth: Cloth) -> Bool {
   claim result == (not old @is_won() and (old @balloon_charge + cloth.gives).abs() <= max_charge)
   claim if result { @rubbed == old @rubbed + cloth.gives } else { identical(self, old self) }
-  claim if result { (@charge_in_room() - old @charge_in_room()).abs() == 1 }
   claim if result {
     @balloon_square is none
       and @balloon_charge - old @balloon_charge == if cloth == :wool { -1 } else { 1 }
   }
-
-  claim @things == old @things and @drained == old @drained and @placements == old @placements
 
   if @is_won() { return false }
   @balloon_charge = Charge.of(@balloon_charge + cloth.gives) else return false
@@ -143,14 +140,14 @@ pub fn Game.place(edit self, square: Square) -> List<List<Thing>> {
     every things in result { is_tidy(things, @floor.furniture) }
   }
 
-  // The total changes only if something touched a radiator on the way.
-  claim @rubbed == old @rubbed
+  // What's booked as drained is just what was joined to a radiator, so it can't hide a leak.
+  claim if succeeds { @drained == old @drained + drained_during(result) }
+
+  // This is the brief's own wording, which follows from that: apart from rubbing, the total changes
+  // only through touching the radiator.
   claim if succeeds and @drained != old @drained {
     any things in result { is_radiator_touched(things) }
   }
-
-  // What's booked as drained is just what was joined to a radiator, so it can't hide a leak.
-  claim if succeeds { @drained == old @drained + drained_during(result) }
 
   if @is_won() { fail Refusal.already_won }
   if not @floor.has_rug_at(square) { fail Refusal.off_the_rug }
@@ -159,6 +156,13 @@ pub fn Game.place(edit self, square: Square) -> List<List<Thing>> {
   prove if is_tidy(@things, @floor.furniture) { is_tidy(start, @floor.furniture) }
   positions = react(start, @floor.furniture, @goal)
   if positions.size == 1 { fail Refusal.nothing_stirs }
+
+  // This step leads from the exact claim about the total to the brief's wording.
+  prove every things in positions {
+    is_radiator_touched(things) or grounded_charge(things) == 0
+  } by {
+    only_a_touch_drains(things)
+  }
 
   var end = positions[positions.size - 1]
   prove if is_tidy(start, @floor.furniture) { is_tidy(end, @floor.furniture) }

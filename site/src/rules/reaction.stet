@@ -1,7 +1,7 @@
 // The chain reaction that follows when the balloon is set down.
 import ./furniture { Furniture }
 import ./motion { is_tidy, slide }
-import ./sharing { grounded_charge, is_radiator_touched, share }
+import ./sharing { grounded_charge, share }
 import ./things { Thing, total_charge }
 
 // The guest's hair stands up for either sign of charge.
@@ -18,7 +18,6 @@ pub fn step(things: [Thing], furniture: [Furniture]) -> List<Thing> {
   claim never panics
   claim terminates
   claim result.size == things.size
-  claim is_radiator_touched(things) or total_charge(result) == total_charge(things)
   claim total_charge(result) == total_charge(things) - grounded_charge(things)
   claim if is_tidy(things, furniture) { is_tidy(result, furniture) }
   claim are_the_same_things(things, result)
@@ -35,7 +34,10 @@ pub fn step(things: [Thing], furniture: [Furniture]) -> List<Thing> {
 pub fn react(start: [Thing], furniture: [Furniture], goal: Int) -> List<List<Thing>> {
   claim result.size >= 1 and result[0] == start
   claim every i in 1..result.size { result[i] == step(result[i - 1], furniture) }
-  claim is_sound(result, start, furniture)
+  claim if is_tidy(start, furniture) {
+    every things in result { is_tidy(things, furniture) }
+  }
+
   claim every things in result { are_the_same_things(start, things) }
 
   spec end = result[result.size - 1]
@@ -56,15 +58,6 @@ pub fn react(start: [Thing], furniture: [Furniture], goal: Int) -> List<List<Thi
     if positions.has(next) { return positions }
     positions.push(next)
   }
-}
-
-// From start to end, nothing is lost or piled up, and only a radiator changes the total charge.
-spec fn is_sound(positions: [List<Thing>], start: [Thing], furniture: [Furniture]) -> Bool {
-  end = positions[positions.size - 1]
-  end.size == start.size
-    and (total_charge(end) == total_charge(start)
-      or any things in positions { is_radiator_touched(things) })
-    and (not is_tidy(start, furniture) or every things in positions { is_tidy(things, furniture) })
 }
 
 // All that was joined to a radiator as each step began.

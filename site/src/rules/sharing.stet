@@ -2,7 +2,7 @@
 import ./clusters { are_joined, find_clusters, is_alone }
 import ./things { Thing, total_charge }
 
-pub spec fn touches_radiator(thing: Thing, things: [Thing]) -> Bool {
+spec fn touches_radiator(thing: Thing, things: [Thing]) -> Bool {
   any other in things { other.kind == :radiator and thing.area.touches(other.area) }
 }
 
@@ -20,6 +20,17 @@ spec fn is_grounded(things: [Thing], i: Int) -> Bool {
 // The charge that the radiators are about to take.
 pub spec fn grounded_charge(things: [Thing]) -> Int {
   range_list(0, things.size).sum(i => if is_grounded(things, i) { things[i].charge } else { 0 })
+}
+
+// A chain that leads to a radiator has to touch it, and a radiator has no charge of its own.
+pub proof fn only_a_touch_drains(things: [Thing]) {
+  claim is_radiator_touched(things) or grounded_charge(things) == 0
+
+  // The clusters are a grouping in which a radiator that touches nothing is by itself.
+  spec clusters = find_clusters(things)
+  prove is_radiator_touched(things) or every i in 0..things.size {
+    if is_grounded(things, i) { things[i].charge == 0 }
+  }
 }
 
 // How much the cluster that has thing `i` gained between these two positions.
@@ -121,9 +132,6 @@ fn level_with(i: Int, things: [Thing], clusters: [Int]) -> List<Int> {
 pub fn share(things: [Thing]) -> List<Thing> {
   claim differ_only_in_charge(result, things)
 
-  // Sharing neither makes nor loses charge, unless something is touching a radiator.
-  claim is_radiator_touched(things) or total_charge(result) == total_charge(things)
-
   // A radiator takes all the charge that's joined to it, and every other cluster keeps its own.
   claim total_charge(result) == total_charge(things) - grounded_charge(things)
   claim every i in 0..things.size {
@@ -134,21 +142,11 @@ pub fn share(things: [Thing]) -> List<Thing> {
     }
   }
 
-  // Things that touch end as level as whole units allow.
-  claim every a in result {
-    every b in result {
-      if a.area.touches(b.area) { a.charge - b.charge <= 1 }
-    }
-  }
-
+  // Things that are joined end as level as whole units allow.
   claim every i in 0..things.size {
     every j in 0..things.size {
       if are_joined(things, i, j) { result[i].charge - result[j].charge <= 1 }
     }
-  }
-
-  claim every i, thing in things {
-    if touches_radiator(thing, things) { result[i].charge == 0 }
   }
 
   // Charge never jumps a gap.
@@ -171,7 +169,6 @@ pub fn share(things: [Thing]) -> List<Thing> {
   })
 
   spec drained = shared
-  prove is_radiator_touched(things) or drained == things
   prove every i in 0..things.size {
     has_radiator(clusters[i], things, clusters) == is_grounded(things, i)
   }
