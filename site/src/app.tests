@@ -97,70 +97,6 @@ test "rubbing during a reaction skips to its end" {
   expect contents(tab).starts_with("paper scrap on F3 with −3; guest on H3; table")
 }
 
-const pad = "#cloths"
-
-test "dragging back and forth on a cloth charges the balloon, and hovering doesn't" {
-  set_time_limit(120s)
-  tab = open_party()
-  for x in [10.0, 130.0, 10.0] { tab.point_at(css(pad), x, 60.0) }
-  expect balloon_charge(tab) == "0"
-  tab.pointer_down()
-  for x in [130.0, 10.0] { tab.point_at(css(pad), x, 60.0) }
-  expect balloon_charge(tab) == "−4"
-
-  // Moving off the cloths or over the other one does nothing, until a new stroke begins.
-  for x in [-8.0, -400.0, 180.0, 290.0] { tab.point_at(css(pad), x, 60.0) }
-  tab.pointer_up()
-  tab.point_at(css(pad), 170.0, 60.0)
-  expect balloon_charge(tab) == "−4"
-  tab.pointer_down()
-  tab.point_at(css(pad), 240.0, 60.0)
-  tab.pointer_up()
-  expect balloon_charge(tab) == "−3"
-}
-
-test "the balloon can be rubbed and carried to the rug in one drag" {
-  set_time_limit(120s)
-  tab = open_party()
-  tab.point_at(css(pad), 130.0, 60.0)
-  tab.pointer_down()
-  for x in [10.0, 130.0, 10.0, 130.0] { tab.point_at(css(pad), x, 60.0) }
-  tab.point_at("Set the balloon on B3", 40.0, 40.0)
-  tab.pointer_up()
-  settle(tab)
-  expect score(tab) == ["2 goal 2", "1 par 1"]
-}
-
-test "a balloon that's carried over the wool to a rug keeps its charge" {
-  set_time_limit(120s)
-  tab = open_party()
-  enter(tab, 9)
-  rub(tab, 12)
-  tab.point_at(css(pad), 150.0, 60.0)
-  tab.pointer_down()
-  for x in [120.0, 90.0, 60.0, 30.0, 0.0] { tab.point_at(css(pad), x, 60.0) }
-  tab.point_at("Set the balloon on C1", 40.0, 40.0)
-  expect balloon_charge(tab) == "+12"
-  tab.pointer_up()
-  settle(tab)
-  expect said(tab) == "Lena's hair is standing on end!"
-}
-
-test "a tap is one rub, an interrupted touch is none, and two fingers don't rub between them" {
-  set_time_limit(120s)
-  tab = open_party()
-  tab.finger_down(css(pad), 280.0, 60.0)
-  tab.finger_up()
-  expect balloon_charge(tab) == "+1"
-  tab.finger_down(css(pad), 170.0, 20.0)
-  tab.finger_down(css(pad), 290.0, 100.0, finger: 2)
-  tab.finger_move(css(pad), 175.0, 20.0)
-  tab.finger_move(css(pad), 285.0, 100.0, finger: 2)
-  tab.cancel_touch()
-  for x in [170.0, 300.0] { tab.point_at(css(pad), x, 60.0) }
-  expect balloon_charge(tab) == "+1"
-}
-
 test "it fits a small phone, and can be played there by touch" {
   set_time_limit(120s)
   tab = open_party()

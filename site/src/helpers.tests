@@ -2,22 +2,35 @@ import test_tabs { BrowserTab, TestColor, becomes_true, css, open_blank_tab, rol
 import ./art/layout { Point, center_of }
 import ./rules/rooms { placement }
 
-// Tabs share what's saved only if they're in the same browser.
-pub fn open_party(address: Str = "/", browser: Str = "tab") -> BrowserTab {
+// Tabs share what's saved only if they're in the same browser. The screen is set up before the page
+// loads, since a canvas begins as 300 pixels by 150.
+pub fn open_party(
+  address: Str = "/",
+  browser: Str = "tab",
+  size: (Int, Int)? = none,
+  pixel_ratio: F64 = 1.0,
+  has_touch: Bool = false,
+) -> BrowserTab {
   tab = open_blank_tab(browser: browser)
+  if has_touch { tab.add_touch_screen() }
+  if size is some((width, height)) { tab.resize(width, height, pixel_ratio: pixel_ratio) }
   tab.visit(address)
   tab.set_frame_rate(10)
   tab
 }
 
 pub fn open_on_phone(width: Int, height: Int) -> BrowserTab {
-  tab = open_blank_tab()
-  tab.add_touch_screen()
-  tab.resize(width, height)
-  tab.visit("/")
-  tab.set_frame_rate(10)
-  tab
+  open_party(size: (width, height), has_touch: true)
 }
+
+// Whether any two of the `parts` overlap, or any of the `frames` has more than it has width for.
+pub fn is_crowded(tab: BrowserTab, parts: Str, frames: Str) -> Bool {
+  boxes = tab.bounding_boxes(css(parts))
+  (any i in 0..boxes.size { boxes[..i].any(earlier => earlier.overlaps(boxes[i])) })
+    or tab.overflows_horizontally(css(frames))
+}
+
+pub const pad = css("#cloths")
 
 pub fn enter(tab: BrowserTab, room_number: Int) {
   tab.click("Rooms")
@@ -48,7 +61,7 @@ pub fn ledger(tab: BrowserTab) -> List<Text> { tab.texts(css(".ledger dd")) }
 pub fn contents(tab: BrowserTab) -> Text { tab.name_of(css("#room")) }
 
 pub fn balloon_charge(tab: BrowserTab) -> Text {
-  tab.name_of(css("#cloths")).replace("Your balloon has a charge of ", "")
+  tab.name_of(pad).replace("Your balloon has a charge of ", "")
 }
 
 // Where this offset from the middle of a square is on the room's canvas, as it's sized now.

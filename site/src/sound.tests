@@ -1,5 +1,7 @@
 import test_tabs { BrowserTab, css, wait }
-import ./helpers { balloon_charge, drop_on, open_on_phone, open_party, place, rub, said, settle }
+import ./helpers {
+  balloon_charge, drop_on, open_on_phone, open_party, pad, place, rub, said, settle,
+}
 
 // Like a browser's, it keeps what it's given before it's running, and sounds it all when it starts.
 // A sound is known by its first pitch.
@@ -45,9 +47,9 @@ test "a first drag's squeaks aren't saved up for the drop, when the browser firs
   set_time_limit(120s)
   Speaker.is_allowed = false
   tab = open_on_phone(390, 844)
-  tab.finger_down(css("#cloths"), 130.0, 50.0)
+  tab.finger_down(pad, 130.0, 50.0)
   for _ in 0..3 {
-    for x in [10.0, 130.0] { tab.finger_move(css("#cloths"), x, 50.0) }
+    for x in [10.0, 130.0] { tab.finger_move(pad, x, 50.0) }
   }
 
   expect balloon_charge(tab) == "−12" and Speaker.heard == []

@@ -1,17 +1,8 @@
-import test_tabs { BrowserTab, css, open_blank_tab, wait }
-import ../helpers { cell, copy_listed, hex, new_room, said, settle, tap_on }
+import test_tabs { BrowserTab, css, wait }
+import ../helpers { cell, copy_listed, hex, new_room, open_party, said, settle, tap_on }
 import ./layout
 
 with test_tabs
-
-// The screen has its size before the page loads, since a canvas begins as 300 pixels by 150.
-fn open_on_screen(width: Int, height: Int, pixel_ratio: F64) -> BrowserTab {
-  tab = open_blank_tab()
-  tab.resize(width, height, pixel_ratio: pixel_ratio)
-  tab.visit("/")
-  tab.set_frame_rate(10)
-  tab
-}
 
 // The color at this point of a room's drawing, wherever that should be on the canvas.
 fn color_in(tab: BrowserTab, canvas: Str, x: F64, y: F64) -> Text {
@@ -34,7 +25,7 @@ fn shows_room_1(tab: BrowserTab, canvas: Str) -> Bool {
 
 test "each picture in Rooms is whole on an upright iPad mini" {
   set_time_limit(120s)
-  tab = open_on_screen(744, 1133, 2.0)
+  tab = open_party(size: (744, 1133), pixel_ratio: 2.0)
   tab.click("Rooms")
   for number in 1..=16 {
     expect has_last_row(tab, ".rooms li:nth-child({number}) canvas")
@@ -46,7 +37,7 @@ test "each picture in Rooms is whole on an upright iPad mini" {
 test "a room that's 300 pixels wide is whole, in play and in the editor" {
   set_time_limit(120s)
   (width, height) = each((320, 700), (900, 303))
-  tab = open_on_screen(width, height, 1.0)
+  tab = open_party(size: (width, height))
   expect shows_room_1(tab, "#room")
   for _ in 0..12 { tab.press("left") }
   tap_on(tab, "B3")
@@ -80,7 +71,7 @@ test "every kind of picture is in proportion, however many pixels wide it is" {
     ".rooms li:first-child canvas",
     ".tool:nth-child(3) canvas",
   )
-  tab = open_on_screen(900, 700, 1.0)
+  tab = open_party(size: (900, 700))
   show(tab, canvas)
   width = tab.bounding_box(css(canvas)).width.round()
   for pixels in [150.0, 299.0, 300.0, 301.0] {
@@ -93,7 +84,7 @@ test "every kind of picture is in proportion, however many pixels wide it is" {
 
 test "a square is drawn where a tap finds it, on screens of every shape and density" {
   set_time_limit(240s)
-  tab = open_on_screen(320, 700, 1.0)
+  tab = open_party(size: (320, 700))
   for (width, height, pixel_ratio) in [
     (320, 700, 1.0), (220, 480, 1.5), (390, 844, 3.0), (412, 915, 2.625), (900, 303, 1.0),
     (844, 390, 2.0), (744, 1133, 2.0), (1280, 800, 0.75), (1920, 1080, 1.25),

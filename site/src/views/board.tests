@@ -1,7 +1,7 @@
 import test_tabs { BrowserTab, css }
 import ../helpers {
-  color_on, contents, drop_on, enter, ledger, open_on_phone, open_party, place, point_to, rub, said,
-  score, settle, tap_on,
+  color_on, contents, drop_on, enter, ledger, open_on_phone, open_party, pad, place, point_to, rub,
+  said, score, settle, tap_on,
 }
 import ../rules/playthrough { after }
 import ../rules/rooms { placement }
@@ -46,7 +46,7 @@ test "a balloon that was dropped by a finger leaves no ghost on the rug after St
   set_time_limit(120s)
   tab = open_party()
   rub(tab, -4)
-  tab.finger_down(css("#cloths"), 10.0, 60.0)
+  tab.finger_down(pad, 10.0, 60.0)
   tab.finger_move("Set the balloon on B3", 40.0, 40.0)
   expect is_balloon_drawn_on(tab, "B3")
   tab.finger_up()
@@ -58,7 +58,7 @@ test "a balloon that was dropped by a finger leaves no ghost on the rug after St
 test "no preview outlasts a touch, wherever it began and however it ended" {
   set_time_limit(120s)
   tab = open_party()
-  for origin in [css("#room"), css("#cloths")] {
+  for origin in [css("#room"), pad] {
     for is_interrupted in [true, false] {
       tab.finger_down(origin, 10.0, 60.0)
       tab.finger_move("Set the balloon on B2", 40.0, 40.0)
@@ -243,7 +243,7 @@ test "a drop on a thing is refused, and so are Enter on one and a tap on furnitu
   tab = open_with_balloon_on_rug()
   placed = figures(tab)
   for (square, refusal) in [("B3", "Something is on that square"), ("F1", "No sneaking closer!")] {
-    tab.finger_down(css("#cloths"), 60.0, 10.0)
+    tab.finger_down(pad, 60.0, 10.0)
     drop_on(tab, square)
     expect said(tab).starts_with(refusal) and marked(tab, "B2 F3") == ""
   }

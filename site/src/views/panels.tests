@@ -1,5 +1,7 @@
 import test_tabs { BrowserTab, css }
-import ../helpers { balloon_charge, contents, drop_on, enter, open_on_phone, open_party, settle }
+import ../helpers {
+  balloon_charge, contents, drop_on, enter, is_crowded, open_on_phone, open_party, pad, settle,
+}
 
 with test_tabs
 
@@ -13,21 +15,23 @@ fn cut_off(tab: BrowserTab, width: Int, height: Int) -> List<Text> {
   })
 }
 
-fn is_crowded(tab: BrowserTab) -> Bool {
-  boxes = tab.bounding_boxes(css("h1, button:not(.spot), canvas, #status, hgroup, dt, dd, .tip"))
-  (any i in 0..boxes.size { boxes[..i].any(earlier => earlier.overlaps(boxes[i])) })
-    or tab.overflows_horizontally(css("html, header, button, .panel, .score, .buttons"))
+fn game_fits(tab: BrowserTab) -> Bool {
+  not is_crowded(
+    tab,
+    "h1, button:not(.spot), canvas, #status, hgroup, dt, dd, .tip",
+    "html, header, button, .panel, .score, .buttons",
+  )
 }
 
 test "a phone on its side shows the whole game, and one drag rubs and places" {
   set_time_limit(120s)
   tab = open_on_phone(844, 390)
   enter(tab, 13)
-  expect cut_off(tab, 844, 390) == [] and not is_crowded(tab)
-  scale = tab.bounding_box(css("#cloths")).width / 308.0
-  tab.finger_down(css("#cloths"), 140.0 * scale, 40.0)
+  expect cut_off(tab, 844, 390) == [] and game_fits(tab)
+  scale = tab.bounding_box(pad).width / 308.0
+  tab.finger_down(pad, 140.0 * scale, 40.0)
   for _ in 0..3 {
-    for x in [15.0, 140.0] { tab.finger_move(css("#cloths"), x * scale, 40.0) }
+    for x in [15.0, 140.0] { tab.finger_move(pad, x * scale, 40.0) }
   }
 
   expect balloon_charge(tab) == "−12"
@@ -49,7 +53,7 @@ test "every room fits each phone on its side, with the longest message" {
     for _ in 0..10 { tab.press("left") }
     for (width, height) in sideways_phones {
       tab.resize(width, height)
-      expect cut_off(tab, width, height) == [] and not is_crowded(tab)
+      expect cut_off(tab, width, height) == [] and game_fits(tab)
       expect tab.bounding_box(css("#room")).height >= 0.65 * F64(height)
     }
   }
@@ -62,7 +66,7 @@ test "an upright phone has the cloths below the room, and a desktop has them bes
     (390, 844, 370.0, true), (1280, 800, 789.0, false), (1280, 480, 440.0, false),
   ] {
     tab.resize(width, height)
-    (room, cloths) = (tab.bounding_box(css("#room")), tab.bounding_box(css("#cloths")))
+    (room, cloths) = (tab.bounding_box(css("#room")), tab.bounding_box(pad))
     expect room.width.round() == room_width
     expect if is_below { cloths.y > room.y + room.height } else { cloths.x > room.x + room.width }
   }

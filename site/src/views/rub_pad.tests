@@ -1,16 +1,14 @@
-import test_tabs { BrowserTab, css }
+import test_tabs { BrowserTab }
 import ../helpers {
-  balloon_charge, contents, drop_on, enter, ledger, open_on_phone, open_party, place, rub, score,
-  settle,
+  balloon_charge, contents, drop_on, enter, ledger, open_on_phone, open_party, pad, place, rub,
+  said, score, settle,
 }
 
 with test_tabs
 
-const pad = "#cloths"
-
 // Takes the mouse to each of these distances across the cloths.
 fn sweep(tab: BrowserTab, stops: [Int]) {
-  for x in stops { tab.point_at(css(pad), F64(x), 60.0) }
+  for x in stops { tab.point_at(pad, F64(x), 60.0) }
 }
 
 fn pick_up(tab: BrowserTab, x: Int) {
@@ -21,6 +19,66 @@ fn pick_up(tab: BrowserTab, x: Int) {
 fn carry_over_wool_to(tab: BrowserTab, square: Str) {
   sweep(tab, [120, 90, 60, 30, 0, -30])
   tab.point_at("Set the balloon on {square}", 40.0, 40.0)
+}
+
+test "dragging back and forth on a cloth charges the balloon, and hovering doesn't" {
+  set_time_limit(120s)
+  tab = open_party()
+  sweep(tab, [10, 130, 10])
+  expect balloon_charge(tab) == "0"
+  tab.pointer_down()
+  sweep(tab, [130, 10])
+  expect balloon_charge(tab) == "−4"
+
+  // Moving off the cloths or over the other one does nothing, until a new stroke begins.
+  sweep(tab, [-8, -400, 180, 290])
+  tab.pointer_up()
+  sweep(tab, [170])
+  expect balloon_charge(tab) == "−4"
+  tab.pointer_down()
+  sweep(tab, [240])
+  tab.pointer_up()
+  expect balloon_charge(tab) == "−3"
+}
+
+test "the balloon can be rubbed and carried to the rug in one drag" {
+  set_time_limit(120s)
+  tab = open_party()
+  pick_up(tab, 130)
+  sweep(tab, [10, 130, 10, 130])
+  tab.point_at("Set the balloon on B3", 40.0, 40.0)
+  tab.pointer_up()
+  settle(tab)
+  expect score(tab) == ["2 goal 2", "1 par 1"]
+}
+
+test "a balloon that's carried over the wool to a rug keeps its charge" {
+  set_time_limit(120s)
+  tab = open_party()
+  enter(tab, 9)
+  rub(tab, 12)
+  pick_up(tab, 150)
+  sweep(tab, [120, 90, 60, 30, 0])
+  tab.point_at("Set the balloon on C1", 40.0, 40.0)
+  expect balloon_charge(tab) == "+12"
+  tab.pointer_up()
+  settle(tab)
+  expect said(tab) == "Lena's hair is standing on end!"
+}
+
+test "a tap is one rub, an interrupted touch is none, and two fingers don't rub between them" {
+  set_time_limit(120s)
+  tab = open_party()
+  tab.finger_down(pad, 280.0, 60.0)
+  tab.finger_up()
+  expect balloon_charge(tab) == "+1"
+  tab.finger_down(pad, 170.0, 20.0)
+  tab.finger_down(pad, 290.0, 100.0, finger: 2)
+  tab.finger_move(pad, 175.0, 20.0)
+  tab.finger_move(pad, 285.0, 100.0, finger: 2)
+  tab.cancel_touch()
+  sweep(tab, [170, 300])
+  expect balloon_charge(tab) == "+1"
 }
 
 test "a balloon that's rubbed to −8 and carried out over the wool lands with −8" {
@@ -48,10 +106,10 @@ test "a finger can rub to +5 on the plastic, and carry that out over both cloths
   rub(tab, -12)
   place(tab, "C5")
   expect balloon_charge(tab) == "−6"
-  tab.finger_down(css(pad), 175.0, 60.0)
-  for x in [300.0, 175.0, 300.0, 175.0, 300.0] { tab.finger_move(css(pad), x, 60.0) }
+  tab.finger_down(pad, 175.0, 60.0)
+  for x in [300.0, 175.0, 300.0, 175.0, 300.0] { tab.finger_move(pad, x, 60.0) }
   expect balloon_charge(tab) == "+5"
-  tab.finger_move(css(pad), -10.0, 60.0)
+  tab.finger_move(pad, -10.0, 60.0)
   tab.finger_move("Set the balloon on C6", 40.0, 40.0)
   expect balloon_charge(tab) == "+5"
   tab.finger_up()
@@ -92,13 +150,13 @@ test "what a key does on the way out isn't taken back" {
 test "a second finger on the plastic doesn't rub, or spoil the first one's drag" {
   set_time_limit(120s)
   tab = open_on_phone(390, 844)
-  tab.finger_down(css(pad), 130.0, 50.0)
-  for x in [10.0, 130.0, 30.0] { tab.finger_move(css(pad), x, 50.0) }
+  tab.finger_down(pad, 130.0, 50.0)
+  for x in [10.0, 130.0, 30.0] { tab.finger_move(pad, x, 50.0) }
   expect balloon_charge(tab) == "−6"
-  tab.finger_down(css(pad), 250.0, 90.0, finger: 2)
+  tab.finger_down(pad, 250.0, 90.0, finger: 2)
   tab.finger_up(finger: 2)
   expect balloon_charge(tab) == "−6"
-  for x in [130.0, 10.0, 130.0] { tab.finger_move(css(pad), x, 50.0) }
+  for x in [130.0, 10.0, 130.0] { tab.finger_move(pad, x, 50.0) }
   expect balloon_charge(tab) == "−12"
   drop_on(tab, "B3")
   settle(tab)
@@ -114,20 +172,20 @@ test "a drag ends as it would have, wherever and whenever another finger touches
   tab = open_on_phone(390, 844)
   for lands in 0..3 {
     for stays in [false, true] {
-      tab.finger_down(css(pad), 130.0, 50.0)
+      tab.finger_down(pad, 130.0, 50.0)
       for strokes, x in [10.0, 130.0, 130.0] {
         if strokes == lands {
-          tab.finger_down(css(pad), from, 90.0, finger: 2)
-          tab.finger_move(css(pad), to, 90.0, finger: 2)
+          tab.finger_down(pad, from, 90.0, finger: 2)
+          tab.finger_move(pad, to, 90.0, finger: 2)
           if not stays { tab.finger_up(finger: 2) }
         }
 
-        tab.finger_move(css(pad), x, 50.0)
+        tab.finger_move(pad, x, 50.0)
       }
 
       drop_on(tab, "B3")
       if stays {
-        tab.finger_move(css(pad), from, 90.0, finger: 2)
+        tab.finger_move(pad, from, 90.0, finger: 2)
         tab.finger_up(finger: 2)
       }
 
@@ -142,7 +200,7 @@ test "a touch that's interrupted doesn't end the mouse's drag" {
   tab = open_party()
   pick_up(tab, 145)
   sweep(tab, [30, 145])
-  tab.finger_down(css(pad), 250.0, 90.0)
+  tab.finger_down(pad, 250.0, 90.0)
   tab.cancel_touch()
   sweep(tab, [30, 145])
   carry_over_wool_to(tab, "B3")

@@ -1,8 +1,8 @@
 import json
 import test_tabs { BoundingBox, BrowserTab, css, wait }
 import ../helpers {
-  build_first_spark, cell, contents, copy_listed, fill_in, finish_first_spark, open_on_phone,
-  open_listed, open_party, play_move, put_down, settle, standing,
+  build_first_spark, cell, contents, copy_listed, fill_in, finish_first_spark, is_crowded,
+  open_on_phone, open_listed, open_party, play_move, put_down, settle, standing,
 }
 import ../rules/helpers as rules { design_with, piece, won }
 import ../rules/rooms { placement }
@@ -12,11 +12,8 @@ with test_tabs
 // Nothing overlaps or runs off the side, in the dialog that's open or else on the page.
 fn fits(tab: BrowserTab) -> Bool {
   scope = if tab.count(css("dialog")) > 0 { "dialog" } else { ".party" }
-  boxes = tab.bounding_boxes(
-    css("{scope} :is(h1, h2, p, dt, dd, label, button:not(.spot), #room, #cloths, #link)")
-  )
-  (every i in 0..boxes.size { boxes[..i].all(earlier => not earlier.overlaps(boxes[i])) })
-    and not tab.overflows_horizontally(css("html, dialog, button, .panel, .tool, .buttons, .score"))
+  parts = "{scope} :is(h1, h2, p, dt, dd, label, button:not(.spot), #room, #cloths, #link)"
+  not is_crowded(tab, parts, "html, dialog, button, .panel, .tool, .buttons, .score")
     and not (tab.count(css(".rooms")) > 0 and tab.overflows_horizontally(css("[role=tablist]")))
 }
 
