@@ -151,7 +151,7 @@ pub fn fill_in(tab: BrowserTab, field: Str, text: Str) {
 
 pub fn standing(tab: BrowserTab) -> Text { tab.texts(css(".standing")).join("") }
 
-// The ticket's first room.
+// Builds the draft that `first_spark` in rules/helpers.tests returns.
 pub fn build_first_spark(tab: BrowserTab) {
   new_room(tab)
   for (piece, square) in [("rug", "B3"), ("paper scrap", "E3"), ("guest", "H3")] {

@@ -3,7 +3,7 @@ import ./helpers {
   build_first_spark, contents, copy_listed, fill_in, listed, new_room, open_listed, open_party,
   play_move, put_down, said, score, show_list,
 }
-import ./rules/helpers as rules { first_spark_json, fragment_holding }
+import ./rules/helpers as rules { first_spark_json, first_spark_link }
 
 with test_tabs
 
@@ -54,8 +54,6 @@ fn delete_listed(tab: BrowserTab, list: Str, number: Int, answer: Str = "Delete"
   tab.click(css(".confirm-buttons button", text: answer))
   tab.click("Close")
 }
-
-const first_spark_link = "/#{fragment_holding(first_spark_json)}"
 
 test "a room is deleted only after a yes, and others of the same name stay" {
   set_time_limit(180s)

@@ -1,11 +1,9 @@
 import ./floor { Floor }
-import ./helpers { design_with, first_spark, piece, played, square, won }
+import ./helpers { design_with, first_spark, in_one, misses, piece, played, played_on, square, won }
 import ./hints { every_placement, hint_for }
 import ./link { from_fragment, to_fragment }
 import ./playthrough { after, wins }
 import ./rooms { placement }
-
-const in_one: List<Placement> = [placement("B3", -12)]
 
 fn charges(game: Game) -> List<(Text, Int)> {
   game.position().map(it => (Square { x: it.area.x, y: it.area.y }.name(), Int(it.charge)))
@@ -22,7 +20,7 @@ test "a win finishes a draft, and leaves what was built as it was" {
 test "only a real change to the floor or the goal makes it a draft again" {
   for (change, is_draft) in [
     (Edit.name_room("Other"), false),
-    (Edit.name_guest("Sam"), false),
+    (Edit.name_guest("Other"), false),
     (Edit.set_goal(2), false),
     (Edit.move(square("E3"), square("E3")), false),
     (Edit.set_goal(3), true),
@@ -59,15 +57,9 @@ test "a copy is a draft, and its par is its maker's fewest placements" {
   }
 }
 
-// Until the last placement, the scrap comes and goes without getting as far as the guest.
-fn long_way(count: Int) -> List<Placement> {
-  List.filled_by(count - 1, i => placement("B3", if (count - i) % 2 == 0 { 6 } else { -6 }))
-    + in_one
-}
-
 test "a win in ten finishes a room, and one in eleven doesn't" {
-  expect won(first_spark(), long_way(10)).room().par() == 10
-  expect won(first_spark(), long_way(11)).is_draft()
+  expect won(first_spark(), misses(9) + in_one).room().par() == 10
+  expect won(first_spark(), misses(10) + in_one).is_draft()
 }
 
 test "a win on an earlier floor doesn't finish the room, though it would still work" {
@@ -115,9 +107,7 @@ fn played_at_random(made: Design, picks: [u16]) -> Game {
     game = after(game, moves[Int(pick) % moves.size]) else continue
   }
 
-  if hint_for(game, []) is some(:place(last)) {
-    game = after(game, last) else panic("it was refused")
-  }
+  if hint_for(game, []) is some(:place(last)) { game = played_on(game, [last]) }
 
   game
 }

@@ -1,5 +1,5 @@
 import codec
-import ./design { Design }
+import ./design { Design, Edit }
 import ./game { Game, Placement }
 import ./grid { Area, Square, rows }
 import ./pieces { Piece }
@@ -63,14 +63,16 @@ pub fn design_with(chosen: [Piece]) -> Design {
   built
 }
 
-pub fn played(made: Design, way: [Placement]) -> Game {
-  var attempt = made.room().start()
+// The game after these placements, none of which may be refused.
+pub fn played_on(take attempt: Game, way: [Placement]) -> Game {
   for move in way {
     attempt = after(attempt, move) else panic("a placement was refused")
   }
 
   attempt
 }
+
+pub fn played(made: Design, way: [Placement]) -> Game { played_on(made.room().start(), way) }
 
 pub fn won(take made: Design, way: [Placement]) -> Design {
   attempt = played(made, way)
@@ -79,19 +81,35 @@ pub fn won(take made: Design, way: [Placement]) -> Design {
   made
 }
 
-// The ticket's first room, as a draft.
+// The simplest room that a player could make, as a draft. It isn't room 1, which has the same name.
 pub fn first_spark() -> Design {
-  design_with([piece(:rug, "B3"), piece(:scrap, "E3"), piece(:guest, "H3")])
+  var made = design_with([piece(:rug, "B3"), piece(:scrap, "E3"), piece(:guest, "H3")])
+  for change in [Edit.name_room("First Spark"), Edit.name_guest("Sam")] {
+    made.apply(change) catch _ { panic("a name was refused") }
+  }
+
+  made
 }
 
-// What a link to that room holds, once it has been won.
+// This wins First Spark.
+pub const in_one: List<Placement> = [placement("B3", -12)]
+
+// Placements of each sign in turn, ending with `charge`. In First Spark, the scrap comes and goes
+// without getting as far as the guest.
+pub fn misses(count: Int, on: Str = "B3", charge: Charge = 6) -> List<Placement> {
+  List.filled_by(count, i => placement(on, if (count - i) % 2 == 1 { charge } else { -charge }))
+}
+
+// What a link to First Spark holds, once it has been won.
 pub const first_spark_json = `{"name":"First Spark","guest":"Sam","goal":2,"plan":{"pieces":[`
   + `{"shape":"rug","x":1,"y":2,"charge":0},{"shape":"scrap","x":4,"y":2,"charge":0},`
   + `{"shape":"guest","x":7,"y":2,"charge":0}]},"solution":[{"square":{"x":1,"y":2},"charge":-12}]}`
 
 pub fn fragment_holding(text: Str) -> Text { "room={codec.base64_url(text)}" }
 
-// The same with one part of its text replaced.
+pub const first_spark_link = "/#{fragment_holding(first_spark_json)}"
+
+// First Spark's fragment, with one part of its text replaced.
 pub fn tampered(from: Str, to: Str) -> Text {
   if not first_spark_json.contains(from) { panic("there's nothing to replace") }
   fragment_holding(first_spark_json.replace(from, to))

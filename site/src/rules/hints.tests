@@ -1,9 +1,10 @@
 import ./grid { Square }
+import ./helpers { played_on }
 import ./playthrough { after }
 import ./rooms { Room, placement }
 
 fn hint_after(room: Room, move: Placement) -> Hint? {
-  hint_for(after(room.start(), move) else panic("that was refused"), room.solution)
+  hint_for(played_on(room.start(), [move]), room.solution)
 }
 
 test "a player who has started as well as the solution does isn't sent back" {
@@ -17,7 +18,7 @@ test "after any first placement in any room, the hints lead to a win" {
       var game = after(room.start(), first) else continue
       for _ in 0..=room.par() {
         match hint_for(game, room.solution) {
-          some(:place(move)) => game = after(game, move) else panic("a hint was refused")
+          some(:place(move)) => game = played_on(game, [move])
           some(:undo(count)) => {
             expect count == game.placements.size
             game = room.start()

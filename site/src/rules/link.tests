@@ -1,12 +1,10 @@
 import ./design { Name, copy_of }
-import ./helpers { first_spark, first_spark_json, fragment_holding, tampered, won }
-import ./rooms { placement }
+import ./helpers { first_spark, first_spark_json, fragment_holding, in_one, misses, tampered, won }
+import ./rooms
 
 // Links that have been sent can't be changed, so this format has to stay readable.
 test "a link holds the names, the goal, the floor and the maker's win" {
-  var made = won(first_spark(), [placement("B3", -12)])
-  made.apply(:name_room("First Spark"))
-  made.apply(:name_guest("Sam"))
+  made = won(first_spark(), in_one)
   expect to_fragment(made) == fragment_holding(first_spark_json)
   expect from_fragment(fragment_holding(first_spark_json)) == made
 }
@@ -43,7 +41,7 @@ test "an old link's names read without the spaces at their ends, and it looks an
   room = made.room()
   expect room.name == name and room.guest == name
   expect room.tip == "Make {name}'s hair stand up!"
-  expect room.floor == first_spark().room().floor and room.solution == [placement("B3", -12)]
+  expect room.floor == first_spark().room().floor and room.solution == in_one
   for shown in [room, made.as_draft().room()] {
     expect shown.decor == written.bytes.sum(byte => Int(byte))
   }
@@ -67,13 +65,7 @@ fn with_many(shape: Str, count: Int) -> Text {
   with_more(pieces.join(","))
 }
 
-fn won_in(count: Int) -> Text {
-  misses = List.filled_by(
-    count - 1,
-    i => win.replace("-12", if (count - i) % 2 == 0 { "6" } else { "-6" }),
-  )
-  tampered(win, (misses + [win]).join(","))
-}
+fn won_in(count: Int) -> Text { tampered("[{win}]", json.encode(misses(count - 1) + in_one)) }
 
 test "a link is accepted right up to each limit" {
   for fragment in [

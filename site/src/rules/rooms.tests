@@ -1,4 +1,5 @@
 import ./grid { Area }
+import ./helpers { played_on }
 import ./hints { every_placement }
 import ./motion { is_tidy }
 import ./playthrough { after }
@@ -50,12 +51,7 @@ test "the guest is across the room from every rug" {
 
 test "a room's solution wins it" {
   room = all[each(0..all.size)]
-  var game = room.start()
-  for move in room.solution {
-    game = after(game, move) else panic("a placement was refused")
-  }
-
-  expect game.is_won()
+  expect played_on(room.start(), room.solution).is_won()
 }
 
 test "no room can be won under par" {
@@ -67,10 +63,7 @@ test "no room can be won under par" {
 }
 
 test "in the last room, a balloon that clings to the ribbon's side doesn't hold it back" {
-  var game = all[15].start()
-  for move in [placement("I3", -11), placement("I3", 8)] {
-    game = after(game, move) else panic("a placement was refused")
-  }
+  game = played_on(all[15].start(), [placement("I3", -11), placement("I3", 8)])
 
   // The player's balloon has kept 4, which pushes the ribbon until it's five squares away.
   expect game.balloon_charge == 4 and game.things[5].area == Area { x: 3, y: 3 }

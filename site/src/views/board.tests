@@ -3,7 +3,7 @@ import ../helpers {
   color_on, contents, drop_on, enter, ledger, open_on_phone, open_party, pad, place, point_to, rub,
   said, score, settle, tap_on,
 }
-import ../rules/playthrough { after }
+import ../rules/helpers as rules { played_on }
 import ../rules/rooms { placement }
 
 with test_tabs
@@ -84,7 +84,7 @@ fn tints(tab: BrowserTab) -> List<Text> {
 
 test "T shows what the mouse does for each charged thing in turn, and then for the chosen square" {
   set_time_limit(180s)
-  game = after(rooms.all[10].start(), placement("A1", 9)) else panic("that was refused")
+  game = played_on(rooms.all[10].start(), [placement("A1", 9)])
   charged = game.position().filter(thing => thing.charge != 0)
   tab = open_party()
   enter(tab, 11)
@@ -164,8 +164,7 @@ fn open_with_balloon_on_rug() -> BrowserTab {
 test "a tap on any square of any thing names it, and changes nothing" {
   set_time_limit(300s)
   (number, square, charge) = each((9, "B1", -7), (11, "A3", -7), (16, "I6", -10))
-  game =
-    after(rooms.all[number - 1].start(), placement(square, charge)) else panic("that was refused")
+  game = played_on(rooms.all[number - 1].start(), [placement(square, charge)])
   tab = open_on_phone(390, 844)
   enter(tab, number)
   rub(tab, charge)

@@ -2,6 +2,7 @@ import test_tabs { BrowserTab, css }
 import ../helpers {
   build_first_spark, enter, open_party, place, play_move, rub, score, settle, standing,
 }
+import ../rules/helpers as rules { in_one, misses }
 
 with test_tabs
 
@@ -121,11 +122,7 @@ test "a maker's win in eleven placements leaves a draft, and the card says so" {
   tab = open_party()
   build_first_spark(tab)
   tab.click("Try it")
-  for _ in 0..5 {
-    for charge in [-6, 6] { play_move(tab, charge, "B3") }
-  }
-
-  play_move(tab, -12, "B3")
+  for move in misses(10) + in_one { play_move(tab, move.charge, move.square.name()) }
   expect tab.texts(css(".victory p"))
     == ["You did it in 11 placements. It's a draft until you do it in 10 or fewer."]
   expect tab.texts(css(".victory button")) == ["Play again", "Back to building"]

@@ -1,6 +1,6 @@
 import test_tabs { css }
 import ../helpers { contents, listed, open_party, play_move, score, show_list }
-import ../rules/helpers as rules { first_spark_json, fragment_holding }
+import ../rules/helpers as rules { first_spark_link }
 
 with test_tabs
 
@@ -22,7 +22,7 @@ test "Copy a room leaves an empty list for the party's, and a second press calls
 
 test "More rooms shows a friend's room as the current one, and Play again starts it afresh" {
   set_time_limit(120s)
-  tab = open_party(address: "/#{fragment_holding(first_spark_json)}")
+  tab = open_party(address: first_spark_link)
   play_move(tab, -12, "B3")
   tab.click("More rooms")
   expect tab.texts(chosen_list) == ["From friends"]

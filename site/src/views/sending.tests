@@ -5,13 +5,12 @@ import ../helpers {
   build_first_spark, cell, contents, copy_listed, fill_in, finish_first_spark, link_from, listed,
   new_room, open_listed, open_party, play_move, put_down, said, score, show_list, standing,
 }
-import ../rules/helpers as rules { first_spark_json, fragment_holding, tampered }
+import ../rules/helpers as rules {
+  first_spark_json, first_spark_link, fragment_holding, in_one, misses, tampered,
+}
 import ../rules/pieces { Piece, Shape }
-import ../rules/rooms { placement }
 
 with test_tabs
-
-const first_spark_link = "/#{fragment_holding(first_spark_json)}"
 
 fn stars_in(tab: BrowserTab, list: Str) -> Int {
   show_list(tab, list)
@@ -232,7 +231,7 @@ test "a damaged link says so, saves nothing, and leaves the usual game to play" 
   expect tab.is_visible("Hair-raising!")
 }
 
-// The first room, with every square that its scrap doesn't cross taken, won in ten placements.
+// First Spark, with every square that its scrap doesn't cross taken, won in ten placements.
 fn fullest_room() -> Design {
   var made = rules.first_spark()
   for shape in [Shape.cat, Shape.rug, Shape.present] {
@@ -246,8 +245,7 @@ fn fullest_room() -> Design {
 
   made.apply(:name_room("🎈".repeat(24)))
   made.apply(:name_guest("🎂".repeat(24)))
-  misses = List.filled_by(9, i => placement("B3", if i % 2 == 0 { 6 } else { -6 }))
-  rules.won(made, misses + [placement("B3", -12)])
+  rules.won(made, misses(9) + in_one)
 }
 
 test "the fullest room opens from its link, and gives hints on and off its maker's way" {

@@ -4,7 +4,7 @@ import ../helpers {
   build_first_spark, cell, contents, copy_listed, fill_in, finish_first_spark, is_crowded,
   open_on_phone, open_listed, open_party, play_move, put_down, settle, standing,
 }
-import ../rules/helpers as rules { design_with, piece, won }
+import ../rules/helpers as rules { design_with, misses, piece, won }
 import ../rules/rooms { placement }
 
 with test_tabs
@@ -119,8 +119,7 @@ fn wordiest_room() -> Design {
     piece(:guest, "D3"), piece(:rug, "E3"), piece(:cat, "F3"), piece(:rug, "A6"),
     piece(:scrap, "B6"), piece(:balloon, "I1", charge: -12),
   ])
-  misses = List.filled_by(9, i => placement("A6", if i % 2 == 0 { 2 } else { -2 }))
-  won(draft, misses + [placement("E3", 5)])
+  won(draft, misses(9, on: "A6", charge: 2) + [placement("E3", 5)])
 }
 
 test "no edit that makes a draft moves Undo, Flip or Try it, and nor does undoing it" {
