@@ -6,49 +6,6 @@ type Down = Int where 0 <= it <= 128
 type Degrees = Int where 0 <= it < 360
 type Moves = Int where 1 <= it <= 200
 
-// Returns the rubs that a straight drag gives on its way.
-fn drag(edit stroke: Stroke, to: Point, moves: Int) -> List<Cloth> {
-  from = stroke.at
-  var rubs = List<Cloth>()
-  for i in 1..=moves {
-    rubs.append(stroke.move_to(from + (to - from) * (F64(i) / F64(moves)), stroke.charge()))
-  }
-
-  rubs
-}
-
-test "carrying the balloon off never rubs it" (x: Across, y: Down, heading: Degrees, moves: Moves) {
-  start = Point { x: F64(x), y: F64(y) }
-  angle = F64(heading).to_radians()
-  var stroke = Stroke(1, start, 0)
-  expect drag(edit stroke, start + Point { x: angle.cos(), y: angle.sin() } * 400.0, moves) == []
-}
-
-test "going back and forth rubs for its whole length, before it's let go" (moves: Moves) {
-  (cloth, left) = each((Cloth.wool, 10.0), (Cloth.plastic, 170.0))
-  start = Point { x: left, y: 10.0 }
-  turn =
-    start + each(Point { x: 100.0, y: 0.0 }, Point { x: 0.0, y: 100.0 }, Point { x: 60.0, y: 80.0 })
-  var stroke = Stroke(1, start, 0)
-  outward = drag(edit stroke, turn, moves)
-  expect outward + drag(edit stroke, start, moves) == [cloth, cloth, cloth]
-}
-
-test "a drag that goes one way rubs once it's let go on a cloth" {
-  var stroke = Stroke(1, Point { x: 140.0, y: 60.0 }, 0)
-  expect drag(edit stroke, Point { x: 10.0, y: 60.0 }, 13) == []
-  expect stroke.rubs_on_release() == [:wool, :wool]
-}
-
-test "a carry doesn't rub if it bends on its way, or wanders about the room" {
-  var stroke = Stroke(1, cloths.middle, 0)
-  for (x, y) in [(80.0, 20.0), (5.0, 70.0), (-500.0, 0.0), (-100.0, 90.0)] {
-    expect drag(edit stroke, Point { x, y }, 20) == []
-  }
-
-  expect stroke.rubs_on_release() == []
-}
-
 // A drag, and the game that it rubs.
 type Hand { stroke: Stroke, game: Game }
 
@@ -63,17 +20,55 @@ fn Hand.new(start: Point, charge: Charge = 0) -> Hand {
 
 fn Hand.charge(self) -> Charge { @game.balloon_charge }
 
-fn Hand.slide(edit self, to: Point, moves: Int = 1) {
+// Goes straight there, and returns the rubs that it gave on its way.
+fn Hand.slide(edit self, to: Point, moves: Int = 1) -> ignorable List<Cloth> {
   from = @stroke.at
+  var rubs = List<Cloth>()
   for i in 1..=moves {
     point = from + (to - from) * (F64(i) / F64(moves))
-    for cloth in @stroke.move_to(point, @game.balloon_charge) { _ = @game.rub(cloth) }
+    for cloth in @stroke.move_to(point, @game.balloon_charge) {
+      _ = @game.rub(cloth)
+      rubs.push(cloth)
+    }
   }
+
+  rubs
 }
 
 fn toward(degrees: Int) -> Point {
   angle = F64(degrees).to_radians()
   Point { x: angle.cos(), y: angle.sin() }
+}
+
+test "carrying the balloon off never rubs it" (x: Across, y: Down, heading: Degrees, moves: Moves) {
+  start = Point { x: F64(x), y: F64(y) }
+  var hand = Hand(start)
+  expect hand.slide(start + toward(heading) * 400.0, moves: moves) == []
+}
+
+test "going back and forth rubs for its whole length, before it's let go" (moves: Moves) {
+  (cloth, left) = each((Cloth.wool, 10.0), (Cloth.plastic, 170.0))
+  start = Point { x: left, y: 10.0 }
+  turn =
+    start + each(Point { x: 100.0, y: 0.0 }, Point { x: 0.0, y: 100.0 }, Point { x: 60.0, y: 80.0 })
+  var hand = Hand(start)
+  outward = hand.slide(turn, moves: moves)
+  expect outward + hand.slide(start, moves: moves) == [cloth, cloth, cloth]
+}
+
+test "a drag that goes one way rubs once it's let go on a cloth" {
+  var hand = Hand(Point { x: 140.0, y: 60.0 })
+  expect hand.slide(Point { x: 10.0, y: 60.0 }, moves: 13) == []
+  expect hand.stroke.rubs_on_release() == [:wool, :wool]
+}
+
+test "a carry doesn't rub if it bends on its way, or wanders about the room" {
+  var hand = Hand(cloths.middle)
+  for (x, y) in [(80.0, 20.0), (5.0, 70.0), (-500.0, 0.0), (-100.0, 90.0)] {
+    expect hand.slide(Point { x, y }, moves: 20) == []
+  }
+
+  expect hand.stroke.rubs_on_release() == []
 }
 
 fn middle_of(cloth: Cloth) -> Point {
